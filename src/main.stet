@@ -1,0 +1,35 @@
+// restitch [OPTIONS] [FILE]
+//
+// Reads a stitch stream a line at a time, and prints each cleaned move as soon as it's settled.
+import cli
+import io
+import ./moves
+
+// Cleans up an embroidery stitch stream, from FILE or standard input.
+data Options { file: cli.File? }
+
+Options is cli.Cli { file as "FILE" }
+
+type BadLine { number: Int, problem: moves.Problem }
+
+fn run(options: Options) {
+  var input = io.reader_or_stdin(options.file?.path())
+  var number = 0
+  while input.read_line() is some(line) {
+    number += 1
+    parsed = moves.parse(line) catch problem { fail BadLine { number, problem } }
+    if parsed is some(move) { Console.print(move.line()) }
+  }
+}
+
+fn main() -> u8 {
+  options = cli.read<Options>("restitch") catch e { return cli.report(e) }
+  run(options) catch e {
+    return match e {
+      BadLine(bad) => io.report(1, "restitch: line {bad.number}: {bad.problem.message}")
+      io.Error(reason) => io.report(2, "restitch: {reason}")
+    }
+  }
+
+  0
+}

@@ -1,0 +1,39 @@
+// These tests run the real main on a simulated machine.
+import server/scenarios { CommandResult, run_command, start_command }
+
+fn with_tool(scene: fn()) {
+  scenarios.run(main, autostart: false, files: [("in", "color navy\r\n\r\njump 1 2")], scene)
+}
+
+test "reads a file or standard input" with scenarios {
+  with_tool(() => {
+    expect run_command("in") == CommandResult { stdout: "color navy\njump 1 2\n" }
+    expect run_command("", input: "jump 3 4\n") == CommandResult { stdout: "jump 3 4\n" }
+    expect run_command("", input: "") == CommandResult {}
+  })
+}
+
+test "a bad line stops the run, and is named by its number" with scenarios {
+  with_tool(() => {
+    expect run_command("", input: "color red\n\nsew 1 2\ncolor blue\n") == CommandResult {
+      exit_code: 1,
+      stdout: "color red\n",
+      stderr: "restitch: line 3: expected stitch X Y, jump X Y, color NAME or cut\n",
+    }
+  })
+}
+
+test "a missing file is reported" with scenarios {
+  with_tool(() => {
+    expect run_command("x")
+      == CommandResult { exit_code: 2, stderr: "restitch: \"x\": no such file or folder\n" }
+  })
+}
+
+test "a reader that goes away ends the tool with 141" with scenarios {
+  with_tool(() => {
+    process = start_command("in")
+    process.close_output()
+    expect process.wait_for_exit(1m) == 141
+  })
+}
