@@ -3,22 +3,33 @@
 // Reads a stitch stream a line at a time, and prints each cleaned move as soon as it's settled.
 import cli
 import io
-import ./moves
+import ./cleaner { Cleaner }
+import ./limits { Limits, StitchLimit, defaults }
+import ./moves { Move }
 
-// Cleans up an embroidery stitch stream, from FILE or standard input.
-data Options { file: cli.File? }
+// Cleans up an embroidery stitch stream, from FILE or standard input. Lengths are in grid units.
+data Options {
+  file: cli.File?,
+  max_stitch: StitchLimit = defaults.max_stitch,  // divide stitches longer than this
+}
 
 Options is cli.Cli { file as "FILE" }
 
 type BadLine { number: Int, problem: moves.Problem }
 
+fn Options.limits(self) -> Limits { Limits { max_stitch: @max_stitch } }
+
+fn print(settled: [Move]) {
+  for move in settled { Console.print(move.line()) }
+}
+
 fn run(options: Options) {
   var input = io.reader_or_stdin(options.file?.path())
-  var number = 0
+  var cleaner = Cleaner(options.limits()), number = 0
   while input.read_line() is some(line) {
     number += 1
     parsed = moves.parse(line) catch problem { fail BadLine { number, problem } }
-    if parsed is some(move) { Console.print(move.line()) }
+    if parsed is some(move) { print(cleaner.add(move)) }
   }
 }
 

@@ -13,6 +13,13 @@ test "reads a file or standard input" with scenarios {
   })
 }
 
+test "--max-stitch divides long stitches" with scenarios {
+  with_tool(() => {
+    output = run_command("--max-stitch 20", input: "stitch 0 0\nstitch 60 0\n").stdout
+    expect output.contains("stitch 0 0\nstitch 20 0\nstitch 40 0\nstitch 60 0\n")
+  })
+}
+
 test "a bad line stops the run, and is named by its number" with scenarios {
   with_tool(() => {
     expect run_command("", input: "color red\n\nsew 1 2\ncolor blue\n") == CommandResult {

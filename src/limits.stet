@@ -1,0 +1,9 @@
+import ./grid { max_coordinate }
+
+// A limit of 1 would rule out even the smallest diagonal stitch.
+pub type StitchLimit = Int where 2 <= it < max_coordinate
+
+// What the operator chooses, in grid units. The options in main.stet describe each one.
+pub data Limits { max_stitch: StitchLimit }
+
+pub const defaults = Limits { max_stitch: 70 }
