@@ -4,6 +4,7 @@ import ./grid { max_coordinate }
 pub type StitchLimit = Int where 2 <= it < max_coordinate
 
 // What the operator chooses, in grid units. The options in main.stet describe each one.
-pub data Limits { max_stitch: StitchLimit }
+pub data Limits { max_stitch: StitchLimit, lock_stitch: StitchLimit }
+  where lock_stitch <= max_stitch
 
-pub const defaults = Limits { max_stitch: 70 }
+pub const defaults = Limits { max_stitch: 70, lock_stitch: 7 }

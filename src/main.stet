@@ -10,14 +10,17 @@ import ./moves { Move }
 // Cleans up an embroidery stitch stream, from FILE or standard input. Lengths are in grid units.
 data Options {
   file: cli.File?,
-  max_stitch: StitchLimit = defaults.max_stitch,  // divide stitches longer than this
-}
+  max_stitch: StitchLimit = defaults.max_stitch,    // divide stitches longer than this
+  lock_stitch: StitchLimit = defaults.lock_stitch,  // the longest locking stitch
+} where lock_stitch <= max_stitch, "--lock-stitch is above --max-stitch"
 
 Options is cli.Cli { file as "FILE" }
 
 type BadLine { number: Int, problem: moves.Problem }
 
-fn Options.limits(self) -> Limits { Limits { max_stitch: @max_stitch } }
+fn Options.limits(self) -> Limits {
+  Limits { max_stitch: @max_stitch, lock_stitch: @lock_stitch }
+}
 
 fn print(settled: [Move]) {
   for move in settled { Console.print(move.line()) }
@@ -31,6 +34,8 @@ fn run(options: Options) {
     parsed = moves.parse(line) catch problem { fail BadLine { number, problem } }
     if parsed is some(move) { print(cleaner.add(move)) }
   }
+
+  print(cleaner.finish())
 }
 
 fn main() -> u8 {

@@ -20,6 +20,16 @@ test "--max-stitch divides long stitches" with scenarios {
   })
 }
 
+test "--lock-stitch sizes the locks, and can't be above the maximum" with scenarios {
+  with_tool(() => {
+    output = run_command("--lock-stitch 10", input: "stitch 0 0\nstitch 60 0\n").stdout
+    expect output.ends_with("stitch 50 0\nstitch 40 0\nstitch 50 0\nstitch 60 0\ncut\n")
+
+    refused = run_command("in --lock-stitch 71")
+    expect refused.exit_code == 2 and refused.stderr.contains("--lock-stitch is above --max-stitch")
+  })
+}
+
 test "a bad line stops the run, and is named by its number" with scenarios {
   with_tool(() => {
     expect run_command("", input: "color red\n\nsew 1 2\ncolor blue\n") == CommandResult {

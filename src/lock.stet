@@ -1,0 +1,22 @@
+// Locking stitches, which keep a cut end from unraveling.
+import ./divide { divide }
+import ./grid { Point }
+import ./limits { Limits }
+
+// Returns four small stitches that go from `anchor` toward `guide` and back. The guide is the other
+// end of a stitch at the anchor, so the lock lies on that stitch and doesn't show.
+pub fn lock(anchor: Point, guide: Point, limits: Limits) -> [Point; 4] {
+  toward = if guide == anchor { beside(anchor, limits) } else { guide }
+  steps = divide(anchor, toward, limits.lock_stitch)
+
+  // With no room for a second step, the first is sewn twice.
+  turn = if steps.size > 1 { steps[1] } else { anchor }
+  [steps[0], turn, steps[0], anchor]
+}
+
+// The guide for a hole that has no stitch to hide a lock. It's two steps away, toward the middle of
+// the grid so that it can't be over the edge.
+fn beside(anchor: Point, limits: Limits) -> Point {
+  reach = limits.lock_stitch + 1
+  Point(if anchor.x > 0 { anchor.x - reach } else { anchor.x + reach }, anchor.y)
+}

@@ -1,0 +1,18 @@
+import ./limits { defaults }
+
+test "a lock goes two steps along its stitch, and back" {
+  expect lock(Point(0, 0), Point(0, 42), defaults)
+    == [Point(0, 7), Point(0, 14), Point(0, 7), Point(0, 0)]
+}
+
+test "a lock doesn't overshoot a short stitch" {
+  expect lock(Point(0, 0), Point(3, 4), defaults)
+    == [Point(3, 4), Point(0, 0), Point(3, 4), Point(0, 0)]
+}
+
+test "a lone hole is locked, even at the edge of the grid" {
+  side = each(-1, 1)
+  edge = Point(side * 1_000_000, 0)
+  expect lock(edge, edge, defaults)
+    == [Point(side * 999_996, 0), Point(side * 999_992, 0), Point(side * 999_996, 0), edge]
+}
