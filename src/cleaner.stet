@@ -17,9 +17,9 @@ pub fn Cleaner.add(edit self, move: Move) -> List<Move> {
   match move {
     :stitch(to) => @stitch(to)
     :jump(to) => @jump(to)
-    :cut => @needle.cut()
+    :cut => @cut()
     :color(name) => {
-      @needle.cut()
+      @cut()
       @needle.change_color(name)
     }
   }
@@ -32,7 +32,7 @@ pub fn Cleaner.finish(edit self) -> List<Move> { @add(:cut) }
 
 fn Cleaner.stitch(edit self, to: Point) {
   from = @position else to
-  if @needle.hole() is none { @needle.enter(from) }
+  @start_run(from)
   if to != from {
     for end in divide(from, to, @needle.limits.max_stitch) { @needle.stitch(end) }
   }
@@ -40,8 +40,27 @@ fn Cleaner.stitch(edit self, to: Point) {
   @position = to
 }
 
+fn Cleaner.start_run(edit self, at: Point) {
+  match @needle.hole() {
+    none => @needle.enter(at)
+    some(hole) => if hole != at { @needle.stitch(at, by_jump: true) }
+  }
+}
+
+// The needle waits at its hole while the jumps stay near it, since a later one may still need a
+// lock there.
 fn Cleaner.jump(edit self, to: Point) {
-  @needle.cut()
-  @needle.jump(to)
+  is_short = @needle.hole() is some(hole) and hole.is_within(@needle.limits.max_jump, to)
+  if not is_short {
+    @cut()
+    @needle.jump(to)
+  }
+
   @position = to
+}
+
+// Cuts at the last hole, and then catches up with any short jumps since.
+fn Cleaner.cut(edit self) {
+  @needle.cut()
+  if @position is some(at) { @needle.jump(at) }
 }

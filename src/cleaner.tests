@@ -45,3 +45,117 @@ test "a lone hole is locked on both sides" {
 test "a color is kept even if it repeats or sews nothing" {
   expect cleaned("color red, color red, color navy") == "color red, color red, color navy"
 }
+
+test "a short jump keeps its thread" {
+  expect cleaned("0 0, 14 0, jump 44 0, 58 0").contains(", 14 0, jump 44 0, 44 0, 58 0, ")
+  expect cleaned("0 0, 14 0, jump 45 0, 58 0").starts_with("{first_thread}, jump 45 0, ")
+}
+
+test "short jumps that add up to a long one are cut where the sewing stopped" {
+  expect cleaned("0 0, 14 0, jump 34 0, jump 54 0, jump 15 0")
+    == "{first_thread}, jump 34 0, jump 54 0, jump 15 0"
+}
+
+test "a cut after a short jump is made where the sewing stopped" {
+  expect cleaned("0 0, 14 0, jump 20 0, color red") == "{first_thread}, jump 20 0, color red"
+}
+
+// Generated designs mix tiny moves with long ones, so that clusters and short jumps are common.
+type Twitch = Int where -5 <= it <= 5
+type Small = Int where 0 <= it <= 6
+type Offset = tiny(Twitch, Twitch) | long(i8, i8)
+type Step = stitches(List<Offset>) | jump(Offset) | color(Bool) | cut
+
+fn moved(from: Point, offset: Offset) -> Point {
+  match offset {
+    :tiny(x, y) => Point(from.x + x, from.y + y)
+    :long(x, y) => Point(from.x + x, from.y + y)
+  }
+}
+
+fn design_of(steps: [Step]) -> List<Move> {
+  var design = List<Move>(), at = Point(0, 0)
+  for step in steps {
+    match step {
+      :stitches(offsets) => for offset in offsets {
+        at = moved(at, offset)
+        design.push(:stitch(at))
+      }
+      :jump(offset) => {
+        at = moved(at, offset)
+        design.push(:jump(at))
+      }
+      :color(is_red) => design.push(:color(if is_red { "red" } else { "navy" }))
+      :cut => design.push(:cut)
+    }
+  }
+
+  design
+}
+
+data Choices { stitch: Small, lock: Small, jump: Small }
+
+fn Choices.limits(self) -> Limits {
+  max_stitch = 2 + 2 * @stitch * @stitch
+  Limits {
+    max_stitch,
+    lock_stitch: min(2 + @lock, max_stitch),
+    max_jump: min(@jump * @jump, max_stitch),
+  }
+}
+
+// These checks read the output as a machine would, with their own arithmetic.
+fn distance(a: Point, b: Point) -> F64 { F64((a.x - b.x).pow(2) + (a.y - b.y).pow(2)).sqrt() }
+
+fn destination(move: Move) -> Point? {
+  match move {
+    :stitch(to) | :jump(to) => to
+    :color(_) | :cut => none
+  }
+}
+
+fn check_lock(holes: [Point], limits: Limits) {
+  expect holes[4] == holes[0]
+  for i in 0..4 {
+    expect 0.0 < distance(holes[i], holes[i + 1]) <= F64(limits.lock_stitch)
+  }
+}
+
+fn check_machine_rules(output: [Move], limits: Limits) {
+  var at: Point? = none, holes = List<Point>()
+  for move in output {
+    match move {
+      :stitch(to) => {
+        expect at is some(from) and distance(from, to) <= F64(limits.max_stitch)
+        if holes.last() is some(hole) { expect distance(hole, to) <= F64(limits.max_stitch) }
+        holes.push(to)
+      }
+      :jump(to) => if holes.last() is some(hole) {
+        expect distance(hole, to) <= F64(limits.max_jump)
+      }
+      :color(_) => { expect holes.is_empty() }
+      :cut => {
+        expect holes.size >= 9
+        check_lock(holes.first_items(5), limits)
+        check_lock(holes.last_items(5), limits)
+        holes.clear()
+      }
+    }
+
+    at = destination(move) else at
+  }
+
+  expect holes.is_empty()
+}
+
+test "any design comes out safe, in its own colors, and ends in place" (
+  steps: List<Step>,
+  choices: Choices,
+) {
+  design = design_of(steps)
+  limits = each(defaults, choices.limits())
+  output = clean(design, limits)
+  check_machine_rules(output, limits)
+  expect output.filter(move => move is :color(_)) == design.filter(move => move is :color(_))
+  expect output.filter_map(destination).last() == design.filter_map(destination).last()
+}

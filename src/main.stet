@@ -4,6 +4,7 @@
 import cli
 import io
 import ./cleaner { Cleaner }
+import ./grid { Length }
 import ./limits { Limits, StitchLimit, defaults }
 import ./moves { Move }
 
@@ -12,6 +13,7 @@ data Options {
   file: cli.File?,
   max_stitch: StitchLimit = defaults.max_stitch,    // divide stitches longer than this
   lock_stitch: StitchLimit = defaults.lock_stitch,  // the longest locking stitch
+  max_jump: Length = defaults.max_jump,             // cut the thread at jumps longer than this
 } where lock_stitch <= max_stitch, "--lock-stitch is above --max-stitch"
 
 Options is cli.Cli { file as "FILE" }
@@ -19,7 +21,12 @@ Options is cli.Cli { file as "FILE" }
 type BadLine { number: Int, problem: moves.Problem }
 
 fn Options.limits(self) -> Limits {
-  Limits { max_stitch: @max_stitch, lock_stitch: @lock_stitch }
+  Limits {
+    max_stitch: @max_stitch,
+    lock_stitch: @lock_stitch,
+    // The thread of an uncut jump lies on the cloth just as a stitch does.
+    max_jump: min(@max_jump, @max_stitch),
+  }
 }
 
 fn print(settled: [Move]) {

@@ -30,6 +30,14 @@ test "--lock-stitch sizes the locks, and can't be above the maximum" with scenar
   })
 }
 
+test "a jump is cut if it's over --max-jump or --max-stitch" with scenarios {
+  (arguments, cuts) = each(("", 1), ("--max-jump 24", 2), ("--max-stitch 24", 2))
+  input = "stitch 0 0\nstitch 20 0\njump 45 0\nstitch 65 0\n"
+  with_tool(() => {
+    expect run_command(arguments, input: input).stdout.count("cut") == cuts
+  })
+}
+
 test "a bad line stops the run, and is named by its number" with scenarios {
   with_tool(() => {
     expect run_command("", input: "color red\n\nsew 1 2\ncolor blue\n") == CommandResult {
