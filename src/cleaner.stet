@@ -2,12 +2,14 @@
 import ./divide { divide }
 import ./grid { Point }
 import ./limits { Limits }
+import ./merge { Merger }
 import ./moves { Move }
 import ./needle { Needle }
 
 pub type Cleaner {
   needle: Needle,
   position: Point? = none,  // Where the design's last stitch or jump ended.
+  run: Merger? = none,      // The sewing since the last jump or cut.
 }
 
 pub fn Cleaner.new(limits: Limits) -> Cleaner { Cleaner { needle: Needle(limits) } }
@@ -32,25 +34,18 @@ pub fn Cleaner.finish(edit self) -> List<Move> { @add(:cut) }
 
 fn Cleaner.stitch(edit self, to: Point) {
   from = @position else to
-  @start_run(from)
-  if to != from {
-    for end in divide(from, to, @needle.limits.max_stitch) { @needle.stitch(end) }
-  }
 
+  // A tiny jump doesn't end the run, or a cluster of them would get past the merging.
+  continues = @run is some(run) and run.last.is_closer_than(@needle.limits.min_stitch, from)
+  if not continues { @start_run(from) } else if @run?.last != from { @merge(from) }
+  @merge(to)
   @position = to
-}
-
-fn Cleaner.start_run(edit self, at: Point) {
-  match @needle.hole() {
-    none => @needle.enter(at)
-    some(hole) => if hole != at { @needle.stitch(at, by_jump: true) }
-  }
 }
 
 // The needle waits at its hole while the jumps stay near it, since a later one may still need a
 // lock there.
 fn Cleaner.jump(edit self, to: Point) {
-  is_short = @needle.hole() is some(hole) and hole.is_within(@needle.limits.max_jump, to)
+  is_short = @run is some(run) and run.last.is_within(@needle.limits.max_jump, to)
   if not is_short {
     @cut()
     @needle.jump(to)
@@ -61,6 +56,28 @@ fn Cleaner.jump(edit self, to: Point) {
 
 // Cuts at the last hole, and then catches up with any short jumps since.
 fn Cleaner.cut(edit self) {
+  @end_run()
   @needle.cut()
   if @position is some(at) { @needle.jump(at) }
+}
+
+fn Cleaner.start_run(edit self, at: Point) {
+  @end_run()
+  if @needle.hole() is none { @needle.enter(at) } else { @needle.stitch(at, by_jump: true) }
+  @run = Merger(at, @needle.limits.min_stitch)
+}
+
+fn Cleaner.end_run(edit self) {
+  run = @run.take() else return
+  for hole in run.finish() { @sew_to(hole) }
+}
+
+fn Cleaner.merge(edit self, hole: Point) {
+  edit run = @run else panic("a stitch starts a run first")
+  if run.add(hole) is some(kept) { @sew_to(kept) }
+}
+
+fn Cleaner.sew_to(edit self, to: Point) {
+  from = @needle.hole() else panic("a run starts with a hole")
+  for end in divide(from, to, @needle.limits.max_stitch) { @needle.stitch(end) }
 }

@@ -60,6 +60,14 @@ test "a cut after a short jump is made where the sewing stopped" {
   expect cleaned("0 0, 14 0, jump 20 0, color red") == "{first_thread}, jump 20 0, color red"
 }
 
+test "tiny jumps are merged as tiny stitches are" {
+  expect cleaned("0 0, jump 1 0, 1 0, jump 2 1, 2 0, 14 0") == first_thread
+}
+
+test "after a tiny last stitch, the lock follows the stitch before it" {
+  expect cleaned("0 0, 20 0, 20 3").ends_with(", 20 0, 20 3, 15 2, 10 2, 15 2, 20 3, cut")
+}
+
 // Generated designs mix tiny moves with long ones, so that clusters and short jumps are common.
 type Twitch = Int where -5 <= it <= 5
 type Small = Int where 0 <= it <= 6
@@ -93,11 +101,13 @@ fn design_of(steps: [Step]) -> List<Move> {
   design
 }
 
-data Choices { stitch: Small, lock: Small, jump: Small }
+data Choices { min: Small, stitch: Small, lock: Small, jump: Small }
 
 fn Choices.limits(self) -> Limits {
-  max_stitch = 2 + 2 * @stitch * @stitch
+  min_stitch = 1 + @min
+  max_stitch = 2 * min_stitch + 2 + @stitch * @stitch
   Limits {
+    min_stitch,
     max_stitch,
     lock_stitch: min(2 + @lock, max_stitch),
     max_jump: min(@jump * @jump, max_stitch),

@@ -17,3 +17,22 @@ pub fn Point.squared_distance(self, other: Point) -> Int {
 pub fn Point.is_within(self, length: Length, other: Point) -> Bool {
   @squared_distance(other) <= length * length
 }
+
+pub fn Point.is_closer_than(self, length: Length, other: Point) -> Bool {
+  @squared_distance(other) < length * length
+}
+
+// The squared distance to the nearest part of a straight stitch from `start` to `end`.
+pub fn Point.squared_distance_to_stitch(self, start: Point, end: Point) -> F64 {
+  squared_length = start.squared_distance(end)
+  along = (@x - start.x) * (end.x - start.x) + (@y - start.y) * (end.y - start.y)
+  if along <= 0 { return F64(@squared_distance(start)) }
+  if along >= squared_length { return F64(@squared_distance(end)) }
+
+  across = F64((@x - start.x) * (end.y - start.y) - (@y - start.y) * (end.x - start.x))
+  across * across / F64(squared_length)
+}
+
+expect Point(5, 3).squared_distance_to_stitch(Point(0, 0), Point(10, 0)) == 9.0
+expect Point(12, 0).squared_distance_to_stitch(Point(0, 0), Point(10, 0)) == 4.0
+expect Point(3, 4).squared_distance_to_stitch(Point(0, 0), Point(0, 0)) == 25.0

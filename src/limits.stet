@@ -1,10 +1,16 @@
 import ./grid { Length, max_coordinate }
 
+pub type Minimum = Int where 1 <= it < max_coordinate
+
 // A limit of 1 would rule out even the smallest diagonal stitch.
 pub type StitchLimit = Int where 2 <= it < max_coordinate
 
 // What the operator chooses, in grid units. The options in main.stet describe each one.
-pub data Limits { max_stitch: StitchLimit, lock_stitch: StitchLimit, max_jump: Length }
-  where lock_stitch <= max_stitch and max_jump <= max_stitch
+pub data Limits {
+  min_stitch: Minimum,
+  max_stitch: StitchLimit,
+  lock_stitch: StitchLimit,
+  max_jump: Length,
+} where lock_stitch <= max_stitch and max_jump <= max_stitch
 
-pub const defaults = Limits { max_stitch: 70, lock_stitch: 7, max_jump: 30 }
+pub const defaults = Limits { min_stitch: 4, max_stitch: 70, lock_stitch: 7, max_jump: 30 }

@@ -6,7 +6,12 @@ import ./limits { Limits }
 // Returns four small stitches that go from `anchor` toward `guide` and back. The guide is the other
 // end of a stitch at the anchor, so the lock lies on that stitch and doesn't show.
 pub fn lock(anchor: Point, guide: Point, limits: Limits) -> [Point; 4] {
-  toward = if guide == anchor { beside(anchor, limits) } else { guide }
+  toward = if guide.is_closer_than(limits.min_stitch, anchor) {
+    beside(anchor, limits)
+  } else {
+    guide
+  }
+
   steps = divide(anchor, toward, limits.lock_stitch)
 
   // With no room for a second step, the first is sewn twice.
@@ -14,8 +19,8 @@ pub fn lock(anchor: Point, guide: Point, limits: Limits) -> [Point; 4] {
   [steps[0], turn, steps[0], anchor]
 }
 
-// The guide for a hole that has no stitch to hide a lock. It's two steps away, toward the middle of
-// the grid so that it can't be over the edge.
+// The guide for a hole that has no stitch long enough to hold a lock. It's two steps away, toward
+// the middle of the grid so that it can't be over the edge.
 fn beside(anchor: Point, limits: Limits) -> Point {
   reach = limits.lock_stitch + 1
   Point(if anchor.x > 0 { anchor.x - reach } else { anchor.x + reach }, anchor.y)

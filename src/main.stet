@@ -5,16 +5,20 @@ import cli
 import io
 import ./cleaner { Cleaner }
 import ./grid { Length }
-import ./limits { Limits, StitchLimit, defaults }
+import ./limits { Limits, Minimum, StitchLimit, defaults }
 import ./moves { Move }
 
 // Cleans up an embroidery stitch stream, from FILE or standard input. Lengths are in grid units.
 data Options {
   file: cli.File?,
+  min_stitch: Minimum = defaults.min_stitch,        // merge stitches shorter than this
   max_stitch: StitchLimit = defaults.max_stitch,    // divide stitches longer than this
   lock_stitch: StitchLimit = defaults.lock_stitch,  // the longest locking stitch
   max_jump: Length = defaults.max_jump,             // cut the thread at jumps longer than this
-} where lock_stitch <= max_stitch, "--lock-stitch is above --max-stitch"
+}
+  where lock_stitch <= max_stitch, "--lock-stitch is above --max-stitch",
+    // Otherwise half of a long stitch, once it's rounded to the grid, could be tiny.
+    2 * min_stitch + 2 <= max_stitch, "--max-stitch must be at least twice --min-stitch, plus 2"
 
 Options is cli.Cli { file as "FILE" }
 
@@ -22,6 +26,7 @@ type BadLine { number: Int, problem: moves.Problem }
 
 fn Options.limits(self) -> Limits {
   Limits {
+    min_stitch: @min_stitch,
     max_stitch: @max_stitch,
     lock_stitch: @lock_stitch,
     // The thread of an uncut jump lies on the cloth just as a stitch does.

@@ -38,6 +38,16 @@ test "a jump is cut if it's over --max-jump or --max-stitch" with scenarios {
   })
 }
 
+test "--min-stitch merges tiny stitches, and has to leave room to divide" with scenarios {
+  input = "stitch 0 0\nstitch 5 0\nstitch 10 0\nstitch 15 0\nstitch 20 0\n"
+  with_tool(() => {
+    output = run_command("--min-stitch 10", input: input).stdout
+    expect output.contains("stitch 0 0\nstitch 10 0\nstitch 20 0\n")
+    expect run_command("in --min-stitch 34").exit_code == 0
+    expect run_command("in --min-stitch 35").exit_code == 2
+  })
+}
+
 test "a bad line stops the run, and is named by its number" with scenarios {
   with_tool(() => {
     expect run_command("", input: "color red\n\nsew 1 2\ncolor blue\n") == CommandResult {

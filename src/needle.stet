@@ -40,7 +40,11 @@ pub fn Needle.stitch(edit self, to: Point, by_jump: Bool = false) {
   if @thread is :entered(_) { @sew_lock(from, to) }
   if by_jump { @unsent.push(:jump(to)) }
   @punch(to)
-  @thread = :sewing(to, from)
+
+  // A tiny stitch has no room for a lock, so that would go along the stitch before it.
+  is_tiny = from.is_closer_than(@limits.min_stitch, to)
+  guide = if is_tiny and @thread is :sewing(_, earlier) { earlier } else { from }
+  @thread = :sewing(to, guide)
 }
 
 // Goes to a place with the thread cut, unless the needle is there already.
