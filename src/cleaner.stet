@@ -1,4 +1,5 @@
 // The filter: it takes a design's moves one at a time, and gives back the cleaned ones.
+// Stitches are merged, then divided, then eased, and last the needle adds the locks.
 import ./divide { divide }
 import ./grid { Point }
 import ./limits { Limits }
@@ -10,6 +11,7 @@ pub type Cleaner {
   needle: Needle,
   position: Point? = none,  // Where the design's last stitch or jump ended.
   run: Merger? = none,      // The sewing since the last jump or cut.
+  planned: Point? = none,   // The next hole, which can't be eased until the one after is known.
 }
 
 pub fn Cleaner.new(limits: Limits) -> Cleaner { Cleaner { needle: Needle(limits) } }
@@ -70,6 +72,9 @@ fn Cleaner.start_run(edit self, at: Point) {
 fn Cleaner.end_run(edit self) {
   run = @run.take() else return
   for hole in run.finish() { @sew_to(hole) }
+
+  // The last hole isn't eased, so that the run ends exactly where the design's does.
+  if @planned.take() is some(last) { @needle.stitch(last) }
 }
 
 fn Cleaner.merge(edit self, hole: Point) {
@@ -78,6 +83,15 @@ fn Cleaner.merge(edit self, hole: Point) {
 }
 
 fn Cleaner.sew_to(edit self, to: Point) {
-  from = @needle.hole() else panic("a run starts with a hole")
-  for end in divide(from, to, @needle.limits.max_stitch) { @needle.stitch(end) }
+  for end in divide(@planned else @last_hole(), to, @needle.limits.max_stitch) { @plan(end) }
 }
+
+fn Cleaner.plan(edit self, next: Point) {
+  if @planned is some(hole) {
+    @needle.stitch(@needle.recent.ease(@last_hole(), hole, next, @needle.limits))
+  }
+
+  @planned = next
+}
+
+fn Cleaner.last_hole(self) -> Point { @needle.hole() else panic("a run starts with a hole") }

@@ -68,6 +68,16 @@ test "after a tiny last stitch, the lock follows the stitch before it" {
   expect cleaned("0 0, 20 0, 20 3").ends_with(", 20 0, 20 3, 15 2, 10 2, 15 2, 20 3, cut")
 }
 
+test "the middle of a star is eased, and its points stay" {
+  tips = [Point(40, 0), Point(0, 40), Point(-40, 0), Point(0, -40), Point(30, 30), Point(-30, -30)]
+  star = tips.flat_map(tip => [Move.stitch(Point(0, 0)), Move.stitch(tip)])
+  output = clean(star, defaults)
+
+  // Two of these are the first hole and its lock.
+  expect output.count(move => move == :stitch(Point(0, 0))) == 3
+  expect tips.all(tip => output.has(:stitch(tip)))
+}
+
 // Generated designs mix tiny moves with long ones, so that clusters and short jumps are common.
 type Twitch = Int where -5 <= it <= 5
 type Small = Int where 0 <= it <= 6
@@ -101,7 +111,15 @@ fn design_of(steps: [Step]) -> List<Move> {
   design
 }
 
-data Choices { min: Small, stitch: Small, lock: Small, jump: Small }
+data Choices {
+  min: Small,
+  stitch: Small,
+  lock: Small,
+  jump: Small,
+  radius: Small,
+  holes: Small,
+  nudge: Small,
+}
 
 fn Choices.limits(self) -> Limits {
   min_stitch = 1 + @min
@@ -111,6 +129,9 @@ fn Choices.limits(self) -> Limits {
     max_stitch,
     lock_stitch: min(2 + @lock, max_stitch),
     max_jump: min(@jump * @jump, max_stitch),
+    crowd_radius: @radius,
+    crowd_holes: 1 + @holes,
+    max_nudge: @nudge,
   }
 }
 
@@ -168,4 +189,29 @@ test "any design comes out safe, in its own colors, and ends in place" (
   check_machine_rules(output, limits)
   expect output.filter(move => move is :color(_)) == design.filter(move => move is :color(_))
   expect output.filter_map(destination).last() == design.filter_map(destination).last()
+}
+
+// The two ends of each stitch.
+fn sewn_lines(stream: [Move]) -> List<(Point, Point)> {
+  var lines = List<(Point, Point)>(), at: Point? = none
+  for move in stream {
+    if move is :stitch(to) { lines.push((at else to, to)) }
+    at = destination(move) else at
+  }
+
+  lines
+}
+
+fn is_near_a_line(hole: Point, lines: [(Point, Point)], reach: Int) -> Bool {
+  lines.any(((from, to)) => hole.squared_distance_to_stitch(from, to) <= F64(reach * reach))
+}
+
+test "any design keeps its shape: nothing is left out, and nothing strays" (steps: List<Step>) {
+  design = design_of(steps)
+  (wanted, sewn) = (sewn_lines(design), sewn_lines(clean(design, defaults)))
+
+  // A cluster is under two minimum stitches across, and the hole that's kept may be eased.
+  reach = 2 * defaults.min_stitch + defaults.max_nudge
+  for (_, hole) in wanted { expect is_near_a_line(hole, sewn, reach) }
+  for (_, hole) in sewn { expect is_near_a_line(hole, wanted, reach) }
 }

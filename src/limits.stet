@@ -5,12 +5,28 @@ pub type Minimum = Int where 1 <= it < max_coordinate
 // A limit of 1 would rule out even the smallest diagonal stitch.
 pub type StitchLimit = Int where 2 <= it < max_coordinate
 
+pub type HoleCount = Int where it >= 1
+
+// Every place in reach is tried, so the work for a crowded hole grows with the square of this.
+pub type Nudge = Int where 0 <= it <= 100
+
 // What the operator chooses, in grid units. The options in main.stet describe each one.
 pub data Limits {
   min_stitch: Minimum,
   max_stitch: StitchLimit,
   lock_stitch: StitchLimit,
   max_jump: Length,
+  crowd_radius: Length,
+  crowd_holes: HoleCount,
+  max_nudge: Nudge,
 } where lock_stitch <= max_stitch and max_jump <= max_stitch
 
-pub const defaults = Limits { min_stitch: 4, max_stitch: 70, lock_stitch: 7, max_jump: 30 }
+pub const defaults = Limits {
+  min_stitch: 4,
+  max_stitch: 70,
+  lock_stitch: 7,
+  max_jump: 30,
+  crowd_radius: 2,
+  crowd_holes: 3,
+  max_nudge: 3,
+}

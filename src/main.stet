@@ -5,7 +5,7 @@ import cli
 import io
 import ./cleaner { Cleaner }
 import ./grid { Length }
-import ./limits { Limits, Minimum, StitchLimit, defaults }
+import ./limits { HoleCount, Limits, Minimum, Nudge, StitchLimit, defaults }
 import ./moves { Move }
 
 // Cleans up an embroidery stitch stream, from FILE or standard input. Lengths are in grid units.
@@ -15,6 +15,9 @@ data Options {
   max_stitch: StitchLimit = defaults.max_stitch,    // divide stitches longer than this
   lock_stitch: StitchLimit = defaults.lock_stitch,  // the longest locking stitch
   max_jump: Length = defaults.max_jump,             // cut the thread at jumps longer than this
+  crowd_radius: Length = defaults.crowd_radius,     // holes this close share a spot
+  crowd_holes: HoleCount = defaults.crowd_holes,    // how many holes a spot can take
+  max_nudge: Nudge = defaults.max_nudge,            // how far to move a crowded hole, or 0
 }
   where lock_stitch <= max_stitch, "--lock-stitch is above --max-stitch",
     // Otherwise half of a long stitch, once it's rounded to the grid, could be tiny.
@@ -31,6 +34,9 @@ fn Options.limits(self) -> Limits {
     lock_stitch: @lock_stitch,
     // The thread of an uncut jump lies on the cloth just as a stitch does.
     max_jump: min(@max_jump, @max_stitch),
+    crowd_radius: @crowd_radius,
+    crowd_holes: @crowd_holes,
+    max_nudge: @max_nudge,
   }
 }
 

@@ -48,6 +48,15 @@ test "--min-stitch merges tiny stitches, and has to leave room to divide" with s
   })
 }
 
+test "the options say when a spot is crowded, and how far a hole may move" with scenarios {
+  (arguments, holes) =
+    each(("", 3), ("--crowd-holes 1", 1), ("--max-nudge 0", 5), ("--crowd-radius 3", 5))
+  input = "stitch 40 0\n" + "stitch 0 0\nstitch 40 0\n".repeat(5)
+  with_tool(() => {
+    expect run_command(arguments, input: input).stdout.count("stitch 0 0") == holes
+  })
+}
+
 test "a bad line stops the run, and is named by its number" with scenarios {
   with_tool(() => {
     expect run_command("", input: "color red\n\nsew 1 2\ncolor blue\n") == CommandResult {

@@ -1,4 +1,5 @@
 // Every move of the output is made here, so that no thread is started or cut without its lock.
+import ./ease { RecentHoles }
 import ./grid { Point }
 import ./limits { Limits }
 import ./lock { lock }
@@ -11,6 +12,7 @@ type Thread =
 
 pub type Needle {
   pub readonly limits: Limits,
+  pub readonly recent: RecentHoles = RecentHoles(),
   thread: Thread = :loose(none),
   unsent: List<Move> = [],
 }
@@ -82,4 +84,7 @@ fn Needle.sew_lock(edit self, anchor: Point, guide: Point) {
   for hole in lock(anchor, guide, @limits) { @punch(hole) }
 }
 
-fn Needle.punch(edit self, hole: Point) { @unsent.push(:stitch(hole)) }
+fn Needle.punch(edit self, hole: Point) {
+  @unsent.push(:stitch(hole))
+  @recent.add(hole)
+}
