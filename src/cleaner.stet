@@ -1,17 +1,25 @@
 // The filter: it takes a design's moves one at a time, and gives back the cleaned ones.
 // Stitches are merged, then divided, then eased, and last the needle adds the locks.
 import ./divide { divide }
-import ./grid { Point }
+import ./ease { Link }
+import ./grid { Length, Point }
 import ./limits { Limits }
 import ./merge { Merger }
 import ./moves { Move }
 import ./needle { Needle }
 
+type Planned { hole: Point, by_jump: Bool }
+
+// How far the thread may come to reach this hole.
+fn Planned.longest(self, limits: Limits) -> Length {
+  if @by_jump { limits.max_jump } else { limits.max_stitch }
+}
+
 pub type Cleaner {
   needle: Needle,
-  position: Point? = none,  // Where the design's last stitch or jump ended.
-  run: Merger? = none,      // The sewing since the last jump or cut.
-  planned: Point? = none,   // The next hole, which can't be eased until the one after is known.
+  position: Point? = none,   // Where the design's last stitch or jump ended.
+  run: Merger? = none,       // The sewing since the last jump or cut.
+  planned: Planned? = none,  // The next hole, which can't be eased until the one after is known.
 }
 
 pub fn Cleaner.new(limits: Limits) -> Cleaner { Cleaner { needle: Needle(limits) } }
@@ -56,25 +64,23 @@ fn Cleaner.jump(edit self, to: Point) {
   @position = to
 }
 
-// Cuts at the last hole, and then catches up with any short jumps since.
+// Cuts at the last hole, and then makes up for its easing, and for any short jumps since.
 fn Cleaner.cut(edit self) {
   @end_run()
+  @sew_planned(none)
   @needle.cut()
   if @position is some(at) { @needle.jump(at) }
 }
 
 fn Cleaner.start_run(edit self, at: Point) {
   @end_run()
-  if @needle.hole() is none { @needle.enter(at) } else { @needle.stitch(at, by_jump: true) }
+  @plan(Planned { hole: at, by_jump: true })
   @run = Merger(at, @needle.limits.min_stitch)
 }
 
 fn Cleaner.end_run(edit self) {
   run = @run.take() else return
   for hole in run.finish() { @sew_to(hole) }
-
-  // The last hole isn't eased, so that the run ends exactly where the design's does.
-  if @planned.take() is some(last) { @needle.stitch(last) }
 }
 
 fn Cleaner.merge(edit self, hole: Point) {
@@ -83,15 +89,20 @@ fn Cleaner.merge(edit self, hole: Point) {
 }
 
 fn Cleaner.sew_to(edit self, to: Point) {
-  for end in divide(@planned else @last_hole(), to, @needle.limits.max_stitch) { @plan(end) }
+  from = @planned?.hole else panic("a run starts with a hole")
+  for end in divide(from, to, @needle.limits.max_stitch) {
+    @plan(Planned { hole: end, by_jump: false })
+  }
 }
 
-fn Cleaner.plan(edit self, next: Point) {
-  if @planned is some(hole) {
-    @needle.stitch(@needle.recent.ease(@last_hole(), hole, next, @needle.limits))
-  }
-
+fn Cleaner.plan(edit self, next: Planned) {
+  @sew_planned(Link { hole: next.hole, longest: next.longest(@needle.limits) })
   @planned = next
 }
 
-fn Cleaner.last_hole(self) -> Point { @needle.hole() else panic("a run starts with a hole") }
+fn Cleaner.sew_planned(edit self, after: Link?) {
+  planned = @planned.take() else return
+  before = @needle.hole().map(hole => Link { hole, longest: planned.longest(@needle.limits) })
+  place = @needle.recent.ease(before, planned.hole, after, @needle.limits)
+  if before is none { @needle.enter(place) } else { @needle.stitch(place, planned.by_jump) }
+}

@@ -29,7 +29,7 @@ test "a long jump gains a cut, with a lock on each side" {
 }
 
 test "a color change gains a cut, and the new thread starts where the old one ended" {
-  expect cleaned("0 0, 14 0, color gold, 14 14")
+  expect cleaned("0 0, 14 0, color gold, 14 14", Limits { ..defaults, max_nudge: 0 })
     == "{first_thread}, color gold, 14 0, 14 7, 14 14, 14 7, 14 0, "
       + "14 14, 14 7, 14 0, 14 7, 14 14, cut"
 }
@@ -76,6 +76,15 @@ test "the middle of a star is eased, and its points stay" {
   // Two of these are the first hole and its lock.
   expect output.count(move => move == :stitch(Point(0, 0))) == 3
   expect tips.all(tip => output.has(:stitch(tip)))
+}
+
+test "a thread that starts in a crowded spot is eased, along with its lock" {
+  expect cleaned("0 0, 14 0, color gold, 14 14")
+    .starts_with("{first_thread}, color gold, jump 13 -2, 13 -2, 13 3, 14 9, 13 3, 13 -2, 14 14, ")
+}
+
+test "after a thread ends in an eased hole, the needle returns to the design's position" {
+  expect cleaned("0 0, 14 0, jump 14 40, 14 0").ends_with(", 13 -2, cut, jump 14 0")
 }
 
 // Generated designs mix tiny moves with long ones, so that clusters and short jumps are common.

@@ -1,8 +1,11 @@
 // Eases spots where recent needle holes crowd together, by moving the next hole a little aside.
-import ./grid { Coordinate, Point }
+import ./grid { Coordinate, Length, Point }
 import ./limits { Limits, Nudge }
 
 const remembered_holes = 128
+
+// A neighboring hole on the same thread, and how long the thread to it may be.
+pub data Link { hole: Point, longest: Length }
 
 // The cloth keeps its holes, so these span cuts and colors, and include the locks' holes.
 pub type RecentHoles { holes: Deque<Point> }
@@ -18,18 +21,16 @@ pub fn RecentHoles.add(edit self, hole: Point) {
 // place in reach that isn't crowded, or else the least crowded.
 pub fn RecentHoles.ease(
   self,
-  before: Point,
+  before: Link?,
   planned: Point,
-  after: Point,
+  after: Link?,
   limits: Limits,
 ) -> Point {
   var best = planned, best_cost = (@excess(planned, limits), 0)
   if best_cost.0 == 0 { return planned }
 
   for place in places_around(planned, limits.max_nudge) {
-    if not (is_good_stitch(before, place, limits) and is_good_stitch(place, after, limits)) {
-      continue
-    }
+    if not (allows(before, place, limits) and allows(after, place, limits)) { continue }
 
     cost = (@excess(place, limits), place.squared_distance(planned))
     if cost < best_cost {
@@ -47,8 +48,11 @@ fn RecentHoles.excess(self, middle: Point, limits: Limits) -> Int {
   max(nearby + 1 - limits.crowd_holes, 0)
 }
 
-fn is_good_stitch(from: Point, to: Point, limits: Limits) -> Bool {
-  from.is_within(limits.max_stitch, to) and not from.is_closer_than(limits.min_stitch, to)
+// Whether the thread from a neighbor to this place would be neither too long nor tiny.
+fn allows(neighbor: Link?, place: Point, limits: Limits) -> Bool {
+  link = neighbor else return true
+  link.hole.is_within(link.longest, place)
+    and not link.hole.is_closer_than(limits.min_stitch, place)
 }
 
 fn places_around(middle: Point, reach: Nudge) -> List<Point> {

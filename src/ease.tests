@@ -8,8 +8,10 @@ fn pierced(times: Int, at: Point = middle) -> RecentHoles {
   recent
 }
 
+fn stitch_to(hole: Point) -> Link { Link { hole, longest: defaults.max_stitch } }
+
 fn eased(recent: RecentHoles, limits: Limits = defaults) -> Point {
-  recent.ease(Point(-20, 0), middle, Point(20, 0), limits)
+  recent.ease(stitch_to(Point(-20, 0)), middle, stitch_to(Point(20, 0)), limits)
 }
 
 test "a spot takes three holes, and the fourth goes to the nearest free place" {
@@ -39,17 +41,18 @@ test "if every place is crowded, the least crowded is taken" {
 }
 
 test "a hole stays if moving it would stretch a stitch over the maximum" {
-  expect pierced(9).ease(Point(-70, 0), middle, Point(70, 0), defaults) == middle
+  (before, after) = (Point(-70, 0), Point(70, 0))
+  expect pierced(9).ease(stitch_to(before), middle, stitch_to(after), defaults) == middle
 }
 
 test "easing makes no tiny stitch" {
   (before, after) = (Point(0, -4), Point(-4, 0))
-  place = pierced(9).ease(before, middle, after, defaults)
+  place = pierced(9).ease(stitch_to(before), middle, stitch_to(after), defaults)
   expect place != middle
   expect place.squared_distance(before) >= 16 and place.squared_distance(after) >= 16
 }
 
 test "a hole at the corner of the grid moves inward" {
-  (corner, neighbor) = (Point(-1_000_000, -1_000_000), Point(-999_980, -999_980))
-  expect pierced(3, corner).ease(neighbor, corner, neighbor, defaults) == Point(-999_998, -999_999)
+  corner = Point(-1_000_000, -1_000_000)
+  expect pierced(3, corner).ease(none, corner, none, defaults) == Point(-999_998, -999_999)
 }

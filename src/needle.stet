@@ -37,7 +37,7 @@ pub fn Needle.enter(edit self, at: Point) {
 }
 
 // Takes the thread to its next hole. `by_jump` keeps a short jump of the design as a jump.
-pub fn Needle.stitch(edit self, to: Point, by_jump: Bool = false) {
+pub fn Needle.stitch(edit self, to: Point, by_jump: Bool) {
   from = @hole() else panic("a stitch needs a hole to start from")
   if @thread is :entered(_) { @sew_lock(from, to) }
   if by_jump { @unsent.push(:jump(to)) }
