@@ -87,6 +87,11 @@ test "after a thread ends in an eased hole, the needle returns to the design's p
   expect cleaned("0 0, 14 0, jump 14 40, 14 0").ends_with(", 13 -2, cut, jump 14 0")
 }
 
+test "an outline of short stitches closes exactly" {
+  expect cleaned("0 0, 5 0, 5 5, 0 5, 0 0")
+    == "jump 0 0, 0 0, 5 0, 0 0, 5 0, 5 5, 0 5, 0 0, 0 5, 0 0, cut"
+}
+
 // Generated designs mix tiny moves with long ones, so that clusters and short jumps are common.
 type Twitch = Int where -5 <= it <= 5
 type Small = Int where 0 <= it <= 6
@@ -154,11 +159,15 @@ fn destination(move: Move) -> Point? {
   }
 }
 
-fn check_lock(holes: [Point], limits: Limits) {
-  expect holes[4] == holes[0]
-  for i in 0..4 {
+// Returns the number of stitches in the lock that these holes have to start with.
+fn check_lock(holes: [Point], limits: Limits) -> Int {
+  count = if holes[2] == holes[0] { 2 } else { 4 }
+  expect holes[count] == holes[0]
+  for i in 0..count {
     expect 0.0 < distance(holes[i], holes[i + 1]) <= F64(limits.lock_stitch)
   }
+
+  count
 }
 
 fn check_machine_rules(output: [Move], limits: Limits) {
@@ -175,9 +184,7 @@ fn check_machine_rules(output: [Move], limits: Limits) {
       }
       :color(_) => { expect holes.is_empty() }
       :cut => {
-        expect holes.size >= 9
-        check_lock(holes.first_items(5), limits)
-        check_lock(holes.last_items(5), limits)
+        expect check_lock(holes, limits) + check_lock(holes.reversed(), limits) < holes.size
         holes.clear()
       }
     }

@@ -3,9 +3,9 @@ import ./divide { divide }
 import ./grid { Point }
 import ./limits { Limits }
 
-// Returns four small stitches that go from `anchor` toward `guide` and back. The guide is the other
+// Returns small stitches that go from `anchor` toward `guide` and back. The guide is the other
 // end of a stitch at the anchor, so the lock lies on that stitch and doesn't show.
-pub fn lock(anchor: Point, guide: Point, limits: Limits) -> [Point; 4] {
+pub fn lock(anchor: Point, guide: Point, limits: Limits) -> List<Point> {
   toward = if guide.is_closer_than(limits.min_stitch, anchor) {
     beside(anchor, limits)
   } else {
@@ -14,9 +14,9 @@ pub fn lock(anchor: Point, guide: Point, limits: Limits) -> [Point; 4] {
 
   steps = divide(anchor, toward, limits.lock_stitch)
 
-  // With no room for a second step, the first is sewn twice.
-  turn = if steps.size > 1 { steps[1] } else { anchor }
-  [steps[0], turn, steps[0], anchor]
+  // A short stitch has room for one step. Sewing that twice would crowd both of its holes.
+  if steps.size == 1 { return [steps[0], anchor] }
+  [steps[0], steps[1], steps[0], anchor]
 }
 
 // The guide for a hole that has no stitch long enough to hold a lock. It's two steps away, toward

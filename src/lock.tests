@@ -6,8 +6,7 @@ test "a lock goes two steps along its stitch, and back" {
 }
 
 test "a lock doesn't overshoot a short stitch" {
-  expect lock(Point(0, 0), Point(3, 4), defaults)
-    == [Point(3, 4), Point(0, 0), Point(3, 4), Point(0, 0)]
+  expect lock(Point(0, 0), Point(3, 4), defaults) == [Point(3, 4), Point(0, 0)]
 }
 
 test "a lone hole is locked, even at the edge of the grid" {
