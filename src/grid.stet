@@ -14,7 +14,14 @@ pub fn Point.squared_distance(self, other: Point) -> Int {
   (other.x - @x) * (other.x - @x) + (other.y - @y) * (other.y - @y)
 }
 
+// What the claims mean by a length. It shares no arithmetic with the code.
+pub spec fn spans_at_most(from: Point, to: Point, length: Int) -> Bool {
+  (to.x - from.x) * (to.x - from.x) + (to.y - from.y) * (to.y - from.y) <= length * length
+}
+
 pub fn Point.is_within(self, length: Length, other: Point) -> Bool {
+  claim result == spans_at_most(self, other, length)
+
   @squared_distance(other) <= length * length
 }
 
