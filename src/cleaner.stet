@@ -1,31 +1,55 @@
 // The filter: it takes a design's moves one at a time, and gives back the cleaned ones.
 // Stitches are merged, then divided, then eased, and last the needle adds the locks.
 import ./divide { divide }
-import ./ease { Link }
-import ./grid { Length, Point }
+import ./ease { Link, reaches }
+import ./grid { Point, spans_at_most }
 import ./limits { Limits }
 import ./merge { Merger }
 import ./moves { Move }
 import ./needle { Needle }
+import ./rules { Machine, replay }
 
 type Planned { hole: Point, by_jump: Bool }
 
-// How far the thread may come to reach this hole.
-fn Planned.longest(self, limits: Limits) -> Length {
-  if @by_jump { limits.max_jump } else { limits.max_stitch }
-}
-
 pub type Cleaner {
   needle: Needle,
-  position: Point? = none,   // Where the design's last stitch or jump ended.
-  run: Merger? = none,       // The sewing since the last jump or cut.
+  pub readonly position: Point? = none,  // Where the design's last stitch or jump ended.
+  run: Merger? = none,  // The sewing since the last jump or cut.
   planned: Planned? = none,  // The next hole, which can't be eased until the one after is known.
 }
 
-pub fn Cleaner.new(limits: Limits) -> Cleaner { Cleaner { needle: Needle(limits) } }
+pub fn Cleaner.new(limits: Limits) -> Cleaner {
+  claim result.is_ready() and result.limits() == limits and result.returned().size == 0
+
+  Cleaner { needle: Needle(limits) }
+}
+
+pub fn Cleaner.limits(self) -> Limits { @needle.limits() }
+
+// Every move that `add` and `finish` have returned, in order.
+pub spec fn Cleaner.returned(self) -> [Move] { @needle.output.sent }
+
+pub spec fn Cleaner.machine(self) -> Machine { replay(@returned(), @limits()) }
 
 // Returns the moves that this one settles.
 pub fn Cleaner.add(edit self, move: Move) -> List<Move> {
+  proved require @is_ready()
+  claim @is_ready()
+  claim @returned() == (old self).returned() + result and @limits() == (old self).limits()
+  claim @machine().is_safe
+  claim @machine().colors
+    == if move is :color(name) {
+      (old self).machine().colors + [name]
+    } else {
+      (old self).machine().colors
+    }
+
+  claim if move is :stitch(to) | :jump(to) {
+    @position == to
+  } else {
+    @position == old @position and @is_parked()
+  }
+
   match move {
     :stitch(to) => @stitch(to)
     :jump(to) => @jump(to)
@@ -40,13 +64,23 @@ pub fn Cleaner.add(edit self, move: Move) -> List<Move> {
 }
 
 // Returns the rest of the moves. The end of a design cuts its thread.
-pub fn Cleaner.finish(edit self) -> List<Move> { @add(:cut) }
+pub fn Cleaner.finish(edit self) -> List<Move> {
+  proved require @is_ready()
+  claim @returned() == (old self).returned() + result and @limits() == (old self).limits()
+  claim @machine().is_safe and @is_parked()
+  claim @machine().colors == (old self).machine().colors and @position == old @position
+
+  @add(:cut)
+}
 
 fn Cleaner.stitch(edit self, to: Point) {
+  proved require @is_in_step()
+  claim @is_in_step() and @needle.continues(old @needle) and @position == to
+
   from = @position else to
 
   // A tiny jump doesn't end the run, or a cluster of them would get past the merging.
-  continues = @run is some(run) and run.last.is_closer_than(@needle.limits.min_stitch, from)
+  continues = @run is some(run) and run.last.is_closer_than(@limits().min_stitch, from)
   if not continues { @start_run(from) } else if @run?.last != from { @merge(from) }
   @merge(to)
   @position = to
@@ -55,7 +89,10 @@ fn Cleaner.stitch(edit self, to: Point) {
 // The needle waits at its hole while the jumps stay near it, since a later one may still need a
 // lock there.
 fn Cleaner.jump(edit self, to: Point) {
-  is_short = @run is some(run) and run.last.is_within(@needle.limits.max_jump, to)
+  proved require @is_in_step()
+  claim @is_in_step() and @needle.continues(old @needle) and @position == to
+
+  is_short = @run is some(run) and run.last.is_within(@limits().max_jump, to)
   if not is_short {
     @cut()
     @needle.jump(to)
@@ -66,6 +103,10 @@ fn Cleaner.jump(edit self, to: Point) {
 
 // Cuts at the last hole, and then makes up for its easing, and for any short jumps since.
 fn Cleaner.cut(edit self) {
+  proved require @is_in_step()
+  claim @continues(old self) and @run is none and @planned is none and @needle.hole() is none
+  claim if @position is some(at) { @needle.output.machine().at == at }
+
   @end_run()
   @sew_planned(none)
   @needle.cut()
@@ -73,36 +114,110 @@ fn Cleaner.cut(edit self) {
 }
 
 fn Cleaner.start_run(edit self, at: Point) {
+  proved require @is_in_step() and (@position else at) == at
+  claim @continues(old self) and @is_merging() and @run?.last == at
+
   @end_run()
   @plan(Planned { hole: at, by_jump: true })
-  @run = Merger(at, @needle.limits.min_stitch)
+  @run = Merger(at, @limits().min_stitch)
 }
 
 fn Cleaner.end_run(edit self) {
+  proved require @is_in_step()
+  claim @continues(old self) and @run is none and @planned?.hole == (old @run)?.last
+  claim if @planned is none { @needle.hole() is none }
+
   run = @run.take() else return
-  for hole in run.finish() { @sew_to(hole) }
+  holes = run.finish()
+  for done, hole in holes {
+    invariant @continues(old self) and @run is none
+    invariant @planned?.hole == (holes[..done].last() else run.kept)
+
+    @sew_to(hole)
+  }
 }
 
 fn Cleaner.merge(edit self, hole: Point) {
+  proved require @can_sew_planned() and @is_merging()
+  claim @continues(old self) and @is_merging() and @run?.last == hole
+
   edit run = @run else panic("a stitch starts a run first")
   if run.add(hole) is some(kept) { @sew_to(kept) }
 }
 
 fn Cleaner.sew_to(edit self, to: Point) {
+  proved require @can_sew_planned() and @planned is not none
+  claim @continues(old self) and identical(@run, old @run) and @planned?.hole == to
+
   from = @planned?.hole else panic("a run starts with a hole")
-  for end in divide(from, to, @needle.limits.max_stitch) {
+  ends = divide(from, to, @limits().max_stitch)
+  for done, end in ends {
+    invariant @continues(old self) and identical(@run, old @run)
+    invariant @planned?.hole == (ends[..done].last() else from)
+
     @plan(Planned { hole: end, by_jump: false })
   }
 }
 
 fn Cleaner.plan(edit self, next: Planned) {
-  @sew_planned(Link { hole: next.hole, longest: next.longest(@needle.limits) })
+  proved require @can_sew_planned()
+  proved require if @planned is some(planned) {
+    next.is_in_reach(planned.hole, @limits())
+  } else {
+    @needle.hole() is none
+  }
+
+  claim @continues(old self) and identical(@run, old @run) and @planned == next
+
+  @sew_planned(Link { hole: next.hole, longest: @limits().reach(next.by_jump) })
   @planned = next
 }
 
 fn Cleaner.sew_planned(edit self, after: Link?) {
+  proved require @can_sew_planned()
+  claim @continues(old self) and identical(@run, old @run) and @planned is none
+  claim if old @planned is some(was) {
+    @needle.hole() is some(sewn) and (sewn == was.hole or reaches(after, sewn))
+  } else {
+    @needle.hole() == (old @needle).hole()
+  }
+
   planned = @planned.take() else return
-  before = @needle.hole().map(hole => Link { hole, longest: planned.longest(@needle.limits) })
-  place = @needle.recent.ease(before, planned.hole, after, @needle.limits)
+  before = @needle.hole().map(hole => Link { hole, longest: @limits().reach(planned.by_jump) })
+  place = @needle.output.recent.ease(before, planned.hole, after, @limits())
   if before is none { @needle.enter(place) } else { @needle.stitch(place, planned.by_jump) }
+}
+
+// The thread is cut, and the needle is exactly where the design's is.
+pub spec fn Cleaner.is_parked(self) -> Bool {
+  @machine().holes.size == 0 and (@position is none or @machine().at == @position)
+}
+
+// This holds between moves. It isn't a claim on the type, since the helpers above break it as they
+// go.
+pub spec fn Cleaner.is_ready(self) -> Bool { @is_in_step() and @needle.output.unsent.size == 0 }
+
+// Each stage has got as far as the one before it says.
+spec fn Cleaner.is_in_step(self) -> Bool {
+  run = @run else return @planned is none and @needle.hole() is none
+  @is_merging()
+    and @can_sew_planned()
+    and @position is some(at)
+    and spans_at_most(run.last, at, @limits().max_jump)
+}
+
+spec fn Cleaner.is_merging(self) -> Bool { @run is some(run) and @planned?.hole == run.kept }
+
+spec fn Cleaner.can_sew_planned(self) -> Bool {
+  (some(planned), some(hole)) = (@planned, @needle.hole()) else return true
+  planned.is_in_reach(hole, @limits())
+}
+
+spec fn Planned.is_in_reach(self, from: Point, limits: Limits) -> Bool {
+  spans_at_most(from, @hole, limits.reach(@by_jump))
+}
+
+// What every helper preserves.
+spec fn Cleaner.continues(self, before: Cleaner) -> Bool {
+  @needle.continues(before.needle) and @position == before.position and @can_sew_planned()
 }

@@ -1,11 +1,16 @@
 // Eases spots where recent needle holes crowd together, by moving the next hole a little aside.
-import ./grid { Coordinate, Length, Point }
+import ./grid { Coordinate, Length, Point, spans_at_most }
 import ./limits { Limits, Nudge }
 
 const remembered_holes = 128
 
 // A neighboring hole on the same thread, and how long the thread to it may be.
 pub data Link { hole: Point, longest: Length }
+
+pub spec fn reaches(neighbor: Link?, place: Point) -> Bool {
+  link = neighbor else return true
+  spans_at_most(link.hole, place, link.longest)
+}
 
 // The cloth keeps its holes, so these span cuts and colors, and include the locks' holes.
 pub type RecentHoles { holes: Deque<Point> }
@@ -26,10 +31,16 @@ pub fn RecentHoles.ease(
   after: Link?,
   limits: Limits,
 ) -> Point {
+  claim spans_at_most(planned, result, limits.max_nudge)
+  claim result == planned or (reaches(before, result) and reaches(after, result))
+
   var best = planned, best_cost = (@excess(planned, limits), 0)
   if best_cost.0 == 0 { return planned }
 
   for place in places_around(planned, limits.max_nudge) {
+    invariant spans_at_most(planned, best, limits.max_nudge)
+    invariant best == planned or (reaches(before, best) and reaches(after, best))
+
     if not (allows(before, place, limits) and allows(after, place, limits)) { continue }
 
     cost = (@excess(place, limits), place.squared_distance(planned))
@@ -56,6 +67,8 @@ fn allows(neighbor: Link?, place: Point, limits: Limits) -> Bool {
 }
 
 fn places_around(middle: Point, reach: Nudge) -> List<Point> {
+  claim every place in result { spans_at_most(middle, place, reach) }
+
   var places = List<Point>()
   for down in -reach..=reach {
     for across in -reach..=reach {

@@ -21,6 +21,11 @@ pub data Limits {
   max_nudge: Nudge,
 } where lock_stitch <= max_stitch and max_jump <= max_stitch
 
+// How far an uncut thread may go from one hole to the next.
+pub fn Limits.reach(self, by_jump: Bool) -> Length {
+  if by_jump { @max_jump } else { @max_stitch }
+}
+
 pub const defaults = Limits {
   min_stitch: 4,
   max_stitch: 70,

@@ -2,10 +2,15 @@
 import ./divide { divide }
 import ./grid { Point }
 import ./limits { Limits }
+import ./rules { is_small_stitch }
 
 // Returns small stitches that go from `anchor` toward `guide` and back. The guide is the other
 // end of a stitch at the anchor, so the lock lies on that stitch and doesn't show.
 pub fn lock(anchor: Point, guide: Point, limits: Limits) -> List<Point> {
+  claim (result.size == 2 or result.size == 4) and result[result.size - 1] == anchor
+  claim is_small_stitch(anchor, result[0], limits)
+  claim every i in 1..result.size { is_small_stitch(result[i - 1], result[i], limits) }
+
   toward = if guide.is_closer_than(limits.min_stitch, anchor) {
     beside(anchor, limits)
   } else {

@@ -12,7 +12,7 @@ type Cluster { first: Point, others: Set<Point> = Set() }
 
 pub type Merger {
   shortest: Length,
-  kept: Point,               // The last hole that was kept.
+  pub readonly kept: Point,  // The last hole that was kept.
   pub readonly last: Point,  // The last hole that was added.
   cluster: Cluster? = none,
 }
@@ -24,6 +24,8 @@ pub fn Merger.new(start: Point, shortest: Length) -> Merger {
 
 // If this hole ends a cluster, returns the one to keep from that cluster.
 pub fn Merger.add(edit self, hole: Point) -> Point? {
+  claim @last == hole and @kept == (result else old @kept)
+
   @last = hole
   var settled: Point? = none
   if edit @cluster is some(cluster) {
@@ -44,6 +46,8 @@ pub fn Merger.add(edit self, hole: Point) -> Point? {
 // Returns the rest of the holes to keep. The run's end is always kept, and so is a corner before
 // it.
 pub fn Merger.finish(self) -> List<Point> {
+  claim (result.last() else @kept) == @last
+
   var holes = List<Point>()
   if @cluster?.corner(@kept, @last) is some(corner) { holes.push(corner) }
   if @last != (holes.last() else @kept) { holes.push(@last) }

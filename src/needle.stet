@@ -1,23 +1,31 @@
 // Every move of the output is made here, so that no thread is started or cut without its lock.
-import ./ease { RecentHoles }
-import ./grid { Point }
+import ./grid { Point, spans_at_most }
 import ./limits { Limits }
-import ./lock { lock }
 import ./moves { Move }
+import ./output { Output }
+import ./rules { Machine, starts_locked }
 
 type Thread =
   | loose(at: Point?)                // It's cut. Before the first move, the place isn't known.
   | entered(at: Point)               // It's in one hole. The next shows which way to lock it.
   | sewing(at: Point, guide: Point)  // A lock before a cut would point toward `guide`.
 
-pub type Needle {
-  pub readonly limits: Limits,
-  pub readonly recent: RecentHoles = RecentHoles(),
-  thread: Thread = :loose(none),
-  unsent: List<Move> = [],
+spec fn Thread.describes(self, machine: Machine, limits: Limits) -> Bool {
+  match self {
+    :loose(at) => machine.at == at and machine.holes.size == 0
+    :entered(at) => machine.at == at and machine.holes == [at]
+    :sewing(at, _) =>
+      machine.at == at and machine.holes.last() == at and starts_locked(machine.holes, limits)
+  }
 }
 
-pub fn Needle.new(limits: Limits) -> Needle { Needle { limits } }
+pub type Needle { pub readonly output: Output, thread: Thread = :loose(none) }
+  claim @output.machine().is_safe
+  claim @thread.describes(@output.machine(), @output.limits)
+
+pub fn Needle.new(limits: Limits) -> Needle { Needle { output: Output(limits) } }
+
+pub fn Needle.limits(self) -> Limits { @output.limits }
 
 // The hole that the thread comes out of, or none if it's cut.
 pub fn Needle.hole(self) -> Point? {
@@ -27,64 +35,76 @@ pub fn Needle.hole(self) -> Point? {
   }
 }
 
+// What stitches, jumps and cuts leave alone.
+pub spec fn Needle.continues(self, before: Needle) -> Bool {
+  @output.limits == before.output.limits
+    and @output.sent == before.output.sent
+    and @output.machine().colors == before.output.machine().colors
+}
+
 // Makes the first hole of a thread.
 pub fn Needle.enter(edit self, at: Point) {
-  require @hole() is none
+  proved require @hole() is none
+  claim @continues(old self) and @hole() == at
 
   @jump(at)
-  @punch(at)
+  @output.add(:stitch(at))
   @thread = :entered(at)
 }
 
 // Takes the thread to its next hole. `by_jump` keeps a short jump of the design as a jump.
 pub fn Needle.stitch(edit self, to: Point, by_jump: Bool) {
+  proved require @hole() is some(hole) and spans_at_most(hole, to, @limits().reach(by_jump))
+  claim @continues(old self) and @hole() == to
+
   from = @hole() else panic("a stitch needs a hole to start from")
-  if @thread is :entered(_) { @sew_lock(from, to) }
-  if by_jump { @unsent.push(:jump(to)) }
-  @punch(to)
+  if @thread is :entered(_) { @output.add_lock(from, to) }
+  if by_jump { @output.add(:jump(to)) }
+  @output.add(:stitch(to))
 
   // A tiny stitch has no room for a lock, so that would go along the stitch before it.
-  is_tiny = from.is_closer_than(@limits.min_stitch, to)
+  is_tiny = from.is_closer_than(@output.limits.min_stitch, to)
   guide = if is_tiny and @thread is :sewing(_, earlier) { earlier } else { from }
   @thread = :sewing(to, guide)
 }
 
 // Goes to a place with the thread cut, unless the needle is there already.
 pub fn Needle.jump(edit self, to: Point) {
-  require @hole() is none
+  proved require @hole() is none
+  claim @continues(old self) and @hole() is none and @output.machine().at == to
 
-  if @thread != :loose(to) { @unsent.push(:jump(to)) }
+  if @thread != :loose(to) { @output.add(:jump(to)) }
   @thread = :loose(to)
 }
 
 // Locks the thread and cuts it, unless it's cut already.
 pub fn Needle.cut(edit self) {
+  claim @continues(old self) and @hole() is none
+
   (at, guide) = match @thread {
     :loose(_) => return
     :entered(hole) => (hole, hole)
     :sewing(hole, earlier) => (hole, earlier)
   }
 
-  if @thread is :entered(_) { @sew_lock(at, guide) }  // Its start hasn't been locked yet.
-  @sew_lock(at, guide)
-  @unsent.push(:cut)
+  if @thread is :entered(_) { @output.add_lock(at, guide) }  // Its start hasn't been locked yet.
+  @output.add_lock(at, guide)
+  @output.add(:cut)
   @thread = :loose(at)
 }
 
-pub fn Needle.change_color(edit self, name: Str) {
-  require @hole() is none
+pub fn Needle.change_color(edit self, name: Text) {
+  proved require @hole() is none
+  claim @limits() == (old self).limits() and @output.sent == old @output.sent and @hole() is none
+  claim @output.machine() == (old @output).machine().after(:color(name), @limits())
 
-  @unsent.push(:color(name))
+  @output.add(:color(name))
 }
 
-// Returns the moves that were made since the last call.
-pub fn Needle.take_moves(edit self) -> List<Move> { replace(edit @unsent, []) }
+pub fn Needle.take_moves(edit self) -> List<Move> {
+  claim @output.sent == old @output.sent + result and @output.unsent.size == 0
+  claim @limits() == (old self).limits() and @hole() == (old self).hole()
+  claim @output.machine() == (old @output).machine()
 
-fn Needle.sew_lock(edit self, anchor: Point, guide: Point) {
-  for hole in lock(anchor, guide, @limits) { @punch(hole) }
-}
-
-fn Needle.punch(edit self, hole: Point) {
-  @unsent.push(:stitch(hole))
-  @recent.add(hole)
+  @output.take_moves()
 }
