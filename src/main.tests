@@ -1,5 +1,5 @@
 // These tests run the real main on a simulated machine.
-import server/scenarios { CommandResult, run_command, start_command }
+import server/scenarios { CommandResult, becomes_true, run_command, start_command }
 
 fn with_tool(scene: fn()) {
   scenarios.run(main, autostart: false, files: [("in", "color navy\r\n\r\njump 1 2")], scene)
@@ -79,5 +79,17 @@ test "a reader that goes away ends the tool with 141" with scenarios {
     process = start_command("in")
     process.close_output()
     expect process.wait_for_exit(1m) == 141
+  })
+}
+
+test "moves come out while the input is still open" with scenarios {
+  with_tool(() => {
+    process = start_command("")
+    process.type_text("stitch 0 0\nstitch 20 0\nstitch 40 0\nstitch 60 0\n")
+    expect becomes_true(1s, () => process.stdout().ends_with("stitch 20 0\n"))
+
+    process.close_input()
+    expect process.wait_for_exit(1s) == 0
+    expect process.stdout().ends_with("stitch 60 0\ncut\n")
   })
 }

@@ -1,30 +1,44 @@
 #!/bin/sh
-# Tests the output and exit codes of the built program, $PROGRAM. It runs in an empty folder.
+# Runs README.md's example through the built program, $PROGRAM, in an empty folder.
 set -eu
 
-# Runs a command, saves what it prints in the files out and err, and checks its exit code.
-expect_exit() {
-  expected_code=$1
-  shift
-  code=0
-  "$@" > out 2> err || code=$?
-  if [ "$code" != "$expected_code" ]; then
-    echo "$*: expected exit code $expected_code, but got $code: $(cat err)"
-    exit 1
-  fi
-}
+"$PROGRAM" > out <<END
+color navy
+jump 0 0
+stitch 1 0
+stitch 98 0
+stitch 100 0
+stitch 100 21
+jump 200 0
+stitch 200 21
+END
 
-expect_text() {
-  grep -qF -- "$2" "$1" || { echo "expected '$2' in $1, but got: $(cat "$1")"; exit 1; }
-}
-
-printf 'color navy\njump 1 2\n' > in
-printf 'color navy\njump 1 2\n' > expected
-expect_exit 0 "$PROGRAM" in
-diff expected out
-
-expect_exit 2 "$PROGRAM" missing
-expect_text err 'no such file or folder'
-
-expect_exit 0 "$PROGRAM" --help
-expect_text out usage
+diff - out <<END
+color navy
+jump 0 0
+stitch 0 0
+stitch 6 0
+stitch 13 0
+stitch 6 0
+stitch 0 0
+stitch 50 0
+stitch 100 0
+stitch 100 21
+stitch 100 14
+stitch 100 7
+stitch 100 14
+stitch 100 21
+cut
+jump 200 0
+stitch 200 0
+stitch 200 7
+stitch 200 14
+stitch 200 7
+stitch 200 0
+stitch 200 21
+stitch 200 14
+stitch 200 7
+stitch 200 14
+stitch 200 21
+cut
+END

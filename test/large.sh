@@ -1,0 +1,43 @@
+#!/bin/sh
+# Runs a long design and the longest possible stitch through the built program, $PROGRAM.
+set -eu
+
+# Checks the printed stream in the file out: no stitch is over $1, and every thread is cut and
+# has a lock at each end, which comes back to its first hole.
+check_output() {
+  awk -v longest="$1" '
+    function fail(why) { print "line " NR ": " why; exit 1 }
+    $1 == "stitch" {
+      if (n > 0 && ($2 - x) ^ 2 + ($3 - y) ^ 2 > longest ^ 2) fail("the stitch is too long")
+      x = $2; y = $3; n++
+      if (n <= 5) first[n] = $0
+      last[n % 5] = $0
+    }
+    $1 == "cut" {
+      if (n < 5 || (first[1] != first[3] && first[1] != first[5])) fail("no lock at the start")
+      if (last[n % 5] != last[(n - 2) % 5] && last[n % 5] != last[(n - 4) % 5]) fail("no lock")
+      n = 0
+    }
+    END { if ($1 != "cut" && n > 0) fail("the thread is left uncut") }
+  ' out
+}
+
+awk 'BEGIN {
+  for (i = 0; i < 500000; i++) {
+    if (i % 5000 == 0) print "color shade " i
+    stride = i % 23 == 0 ? 40 : 1
+    x = (x + stride * (i * i % 7 - 2)) % 500
+    y = (y + stride * (i * i % 11 - 4)) % 500
+    print (i % 97 == 0 ? "jump" : "stitch"), x, y
+  }
+  print "jump 900 900"
+}' > design
+"$PROGRAM" design > out
+check_output 70
+[ "$(grep color out)" = "$(grep color design)" ]
+[ "$(tail -n 1 out)" = "jump 900 900" ]
+
+printf 'stitch -1000000 -1000000\nstitch 1000000 1000000\n' > design
+"$PROGRAM" design --min-stitch 1 --max-stitch 4 --lock-stitch 2 > out
+check_output 4
+grep -qx 'stitch 1000000 1000000' out
