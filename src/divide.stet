@@ -1,6 +1,9 @@
 // Divides a long stitch into even pieces.
-import ./grid { Coordinate, Point, spans_at_most }
+import ./grid { Coordinate, Point, max_coordinate, spans_at_most }
 import ./limits { StitchLimit }
+
+// Each piece moves at least one step across the grid.
+type PieceCount = Int where 1 <= it <= 2 * max_coordinate
 
 // Returns the end of each piece, in order. Each is worked out from the stitch's own two ends, and
 // not from the piece before, so rounding never adds up.
@@ -38,7 +41,7 @@ pub fn divide(from: Point, to: Point, longest: StitchLimit) -> List<Point> {
 
 // Rounding to the grid can stretch a piece, so this judges a count by its widest and tallest
 // pieces.
-fn count_pieces(from: Point, to: Point, longest: StitchLimit) -> Int {
+fn count_pieces(from: Point, to: Point, longest: StitchLimit) -> PieceCount {
   claim is_good_count(from, to, result, longest)
 
   length = from.squared_distance(to).isqrt()
@@ -56,7 +59,7 @@ fn count_pieces(from: Point, to: Point, longest: StitchLimit) -> Int {
 }
 
 // Returns the grid line that's nearest to `part / whole` of the way.
-fn part_way(from: Coordinate, to: Coordinate, part: Int, whole: Int) -> Coordinate {
+fn part_way(from: Coordinate, to: Coordinate, part: Int, whole: PieceCount) -> Coordinate {
   require 1 <= part <= whole
   claim is_nearest(result, from, to, part, whole)
 

@@ -1,6 +1,8 @@
 // restitch [OPTIONS] [FILE]
 //
 // Reads a stitch stream a line at a time, and prints each cleaned move as soon as it's settled.
+must only panic explicitly
+
 import cli
 import io
 import ./cleaner { Cleaner }
