@@ -5,6 +5,9 @@
   its own (see README.md), with absolute positions, so that rounding has nowhere to build up.
 - **Which lengths suit the machine and the cloth?** SPEC.md gives none, so each is an option. The
   defaults take a grid unit to be 0.1 mm, and haven't been tried on a real machine.
+- **Which wins when a tiny stitch joins two corners?** Here the merging does, since such stitches
+  break needles. A corner closer than `--min-stitch` to another, or to the start of a run, merges
+  with it. Lower that option for very fine lettering.
 
 ## Rules that must always hold
 1. No sewn stitch is longer than the maximum.
@@ -13,3 +16,22 @@
 4. The colors come out in the order they went in, with none lost or added.
 5. The crest doesn't drift: every position is on the grid, and the needle ends where the design does.
 6. The crest keeps its shape: corners stay, and the sewing keeps close to the design's lines.
+
+## Other rules
+- A run is the sewing between jumps or cuts. It starts with a hole where the jump landed, or where
+  the last thread was cut.
+- If a design's first move is a stitch, sewing starts there, and not at 0 0.
+- Merging keeps both ends of a run, so its last stitch may stay tiny.
+- Jumps in a row are measured from the last hole, so short ones that add up to a long one are cut.
+  Those that stay short become one jump.
+- An uncut jump shorter than `--min-stitch` is merged as a tiny stitch would be.
+- A `cut` with no thread to cut is dropped, and so is a jump that goes nowhere. A color is kept even
+  if it repeats or sews nothing.
+- A lock goes two steps along the neighboring stitch and back, or one step if that stitch is short.
+  If there's no stitch of at least `--min-stitch` to follow, it goes sideways, and may show.
+- A design's own locks aren't recognized. Tiny ones are merged away, and larger ones stay beside the
+  new ones, so a design should be cleaned only once.
+- Crowding counts the last 128 holes, across cuts and colors. Locks count, but aren't moved.
+- A crowded hole, even a corner or the end of a run, goes to the nearest free place, or else the least
+  crowded. It stays if no place is better, or if moving it would make a stitch too long or tiny.
+- If the first or last hole of a thread is moved, a small jump makes up the difference.

@@ -1,4 +1,69 @@
 # restitch
 
-Cleans up the stitch stream of an embroidered crest. It reads a file or standard input, with one
-move on each line: `stitch X Y`, `jump X Y`, `color NAME` or `cut`.
+Cleans up the stitch stream of an embroidered crest that has been resized. It merges tiny stitches
+but keeps corners, divides long stitches, and moves holes a little aside where they crowd together.
+It cuts the thread at long jumps, color changes and the end, with locking stitches on both sides of
+each cut. It holds only a short run at a time, so a design can be any length.
+
+## Running it
+
+`stet build` writes the program to tmp/main. It reads a file, or else standard input.
+
+    tmp/main <<END
+    color navy
+    jump 0 0
+    stitch 1 0
+    stitch 98 0
+    stitch 100 0
+    stitch 100 21
+    jump 200 0
+    stitch 200 21
+    END
+
+Here the two tiny stitches go and the corner at `100 0` stays. The long stitch is divided at `50 0`,
+and the jump gains a cut and two locks. test/run.sh has the whole output.
+
+Input and output have one move on each line. Positions are absolute, in whole grid units, from
+-1000000 to 1000000. Blank lines, and lines that start with `#`, are skipped.
+
+| Line | Meaning |
+|-|-|
+| `stitch X Y` | Sew from where the needle is to X Y |
+| `jump X Y` | Go to X Y without sewing |
+| `color NAME` | Change the thread. The name is the rest of the line |
+| `cut` | Cut the thread |
+
+Lengths are straight-line distances in grid units. The defaults suit a unit of 0.1 mm.
+
+| Option | Default | Meaning |
+|-|-:|-|
+| `--min-stitch N` | 4 | Shorter stitches are merged |
+| `--max-stitch N` | 70 | Longer stitches are divided. At least twice the minimum, plus 2 |
+| `--lock-stitch N` | 7 | The longest locking stitch. At most `--max-stitch` |
+| `--max-jump N` | 30 | Longer jumps are cut, and so are those over `--max-stitch` |
+| `--crowd-radius N` | 2 | Holes this close share a spot |
+| `--crowd-holes N` | 3 | How many holes a spot takes before the next is moved aside |
+| `--max-nudge N` | 3 | How far a hole may be moved aside, up to 100. 0 turns that off |
+
+It exits with 1 for a bad line, with 2 for a bad option or unreadable input, and with 101 if it can't
+write. After any of those, the output is incomplete and shouldn't be sewn.
+
+## What's proved
+
+These hold for every design and all options. src/rules.stet says exactly what they mean.
+
+- No stitch is longer than the maximum, including locks and the thread of an uncut jump.
+- Every thread starts with a lock, and ends with a lock and a cut. A lock is two or four small
+  stitches that come back to their first hole.
+- The thread is cut before every color change, and before any jump that would take it further than
+  `--max-jump` from its last hole.
+- The colors come out in the same order, with none lost or added.
+- At every color change, and at the end, the needle is exactly where the design's is.
+- Dividing a stitch puts each hole within half a unit, in X and in Y, of its exact place. Easing then
+  moves a hole by no more than `--max-nudge`.
+
+## What's only tested
+
+- That tiny stitches are merged, corners are kept and crowded spots are eased.
+- That all of the design gets sewn, and that the sewing stays close to its lines.
+- Reading the options and the text, and printing the moves. The proofs cover the moves in between.
