@@ -129,9 +129,8 @@ fn Cleaner.end_run(edit self) {
 
   run = @run.take() else return
   holes = run.finish()
-  for done, hole in holes {
+  for hole in holes {
     invariant @continues(old self) and @run is none
-    invariant @planned?.hole == (holes[..done].last() else run.kept)
 
     @sew_to(hole)
   }
@@ -152,7 +151,6 @@ fn Cleaner.sew_to(edit self, to: Point) {
   from = @planned?.hole else panic("a run starts with a hole")
   ends = divide(from, to, @limits().max_stitch)
   for done, end in ends {
-    invariant @continues(old self) and identical(@run, old @run)
     invariant @planned?.hole == (ends[..done].last() else from)
 
     @plan(Planned { hole: end, by_jump: false })

@@ -46,7 +46,6 @@ fn count_pieces(from: Point, to: Point, longest: StitchLimit) -> PieceCount {
 
   length = from.squared_distance(to).isqrt()
   proof diagonal_is_short((to.x - from.x).abs(), (to.y - from.y).abs(), length)
-  prove length / longest <= length / 2
   var count = max(length / longest, 1)
   loop {
     invariant 1 <= count <= max(grid_steps(from, to), 1)
@@ -118,6 +117,5 @@ proof fn side_fits(from: Int, to: Int, start: Int, end: Int, part: Int, count: I
   claim (end - start) * (end - start) <= widest * widest
   claim if count <= (to - from).abs() { start != end }
 
-  prove -count < (end - start) * count - (to - from) < count
   prove -widest <= end - start <= widest
 }

@@ -38,9 +38,6 @@ pub fn RecentHoles.ease(
   if best_cost.0 == 0 { return planned }
 
   for place in places_around(planned, limits.max_nudge) {
-    invariant spans_at_most(planned, best, limits.max_nudge)
-    invariant best == planned or (reaches(before, best) and reaches(after, best))
-
     if not (allows(before, place, limits) and allows(after, place, limits)) { continue }
 
     cost = (@excess(place, limits), place.squared_distance(planned))

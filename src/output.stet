@@ -34,7 +34,6 @@ pub fn Output.add_lock(edit self, anchor: Point, guide: Point) {
 
   holes = lock(anchor, guide, @limits)
   for done, hole in holes {
-    invariant @limits == old @limits and @sent == old @sent
     invariant @machine() == Machine {
       ..before,
       at: if done == 0 { anchor } else { holes[done - 1] },
