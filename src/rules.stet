@@ -33,7 +33,7 @@ pub spec fn Machine.allows(self, move: Move, limits: Limits) -> Bool {
       and @thread_reaches(to, limits.max_stitch)
     :jump(to) => @thread_reaches(to, limits.max_jump)
     :color(_) => @holes.size == 0
-    :cut => starts_locked(@holes, limits) and ends_locked(@holes, limits)
+    :cut => has_both_locks(@holes, 2, limits) or has_both_locks(@holes, 4, limits)
   }
 }
 
@@ -45,11 +45,12 @@ pub spec fn starts_locked(holes: [Point], limits: Limits) -> Bool {
   has_lock(holes, 0, 2, limits) or has_lock(holes, 0, 4, limits)
 }
 
-// The lock that starts a thread can't count as the one that ends it.
-pub spec fn ends_locked(holes: [Point], limits: Limits) -> Bool {
-  last = holes.size - 1
-  (last >= 4 and has_lock(holes, last - 2, last, limits))
-    or (last >= 6 and has_lock(holes, last - 4, last, limits))
+// The last `count` stitches are a lock, and share no stitch with the lock at the start.
+pub spec fn has_both_locks(holes: [Point], count: Int, limits: Limits) -> Bool {
+  first = holes.size - 1 - count
+  has_lock(holes, first, first + count, limits)
+    and ((2 <= first and has_lock(holes, 0, 2, limits))
+      or (4 <= first and has_lock(holes, 0, 4, limits)))
 }
 
 // A lock is small stitches that each move the needle, and that come back to their first hole.
