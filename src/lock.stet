@@ -5,7 +5,8 @@ import ./limits { Limits }
 import ./rules { is_small_stitch }
 
 // Returns small stitches that go from `anchor` toward `guide` and back. The guide is the other
-// end of a stitch at the anchor, so the lock lies on that stitch and doesn't show.
+// end of a stitch at the anchor, so the lock lies on that stitch and doesn't show. If there's no
+// such stitch, it's the anchor itself.
 pub fn lock(anchor: Point, guide: Point, limits: Limits) -> List<Point> {
   claim (result.size == 2 or result.size == 4) and result[result.size - 1] == anchor
   claim is_small_stitch(anchor, result[0], limits)

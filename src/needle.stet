@@ -58,13 +58,16 @@ pub fn Needle.stitch(edit self, to: Point, by_jump: Bool) {
   claim @continues(old self) and @hole() == to
 
   from = @hole() else panic("a stitch needs a hole to start from")
-  if @thread is :entered(_) { @output.add_lock(from, to) }
+
+  // A jump is no line of the design, so a lock doesn't follow it.
+  (ahead, behind) = if by_jump { (from, to) } else { (to, from) }
+  if @thread is :entered(_) { @output.add_lock(from, ahead) }
   if by_jump { @output.add(:jump(to)) }
   @output.add(:stitch(to))
 
   // A tiny stitch has no room for a lock, so that would go along the stitch before it.
   is_tiny = from.is_closer_than(@output.limits.min_stitch, to)
-  guide = if is_tiny and @thread is :sewing(_, earlier) { earlier } else { from }
+  guide = if is_tiny and @thread is :sewing(_, earlier) { earlier } else { behind }
   @thread = :sewing(to, guide)
 }
 
