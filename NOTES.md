@@ -21,6 +21,9 @@
 - A run is the sewing between jumps or cuts. It starts with a hole where the jump landed, or where
   the last thread was cut.
 - If a design's first move is a stitch, sewing starts there, and not at 0 0.
+- Where rounding blurs a corner's tip, the hole beside it may be kept instead. That happens at blunt
+  corners, with stitches of under a unit, and with a `--min-stitch` of 2. A corner whose side is
+  under one and a half times `--min-stitch` may merge into a hole near it.
 - Merging keeps both ends of a run, so its last stitch may stay tiny.
 - Jumps in a row are measured from the last hole, so short ones that add up to a long one are cut.
   Those that stay short become one jump.

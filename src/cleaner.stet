@@ -127,13 +127,8 @@ fn Cleaner.end_run(edit self) {
   claim @continues(old self) and @run is none and @planned?.hole == (old @run)?.last
   claim if @planned is none { @needle.hole() is none }
 
-  run = @run.take() else return
-  holes = run.finish()
-  for hole in holes {
-    invariant @continues(old self) and @run is none
-
-    @sew_to(hole)
-  }
+  var run = @run.take() else return
+  @sew_through(run.finish())
 }
 
 fn Cleaner.merge(edit self, hole: Point) {
@@ -141,7 +136,21 @@ fn Cleaner.merge(edit self, hole: Point) {
   claim @continues(old self) and @is_merging() and @run?.last == hole
 
   edit run = @run else panic("a stitch starts a run first")
-  if run.add(hole) is some(kept) { @sew_to(kept) }
+  kept = run.add(hole)
+  @sew_through(kept)
+}
+
+fn Cleaner.sew_through(edit self, holes: [Point]) {
+  proved require @can_sew_planned() and @planned is not none
+  claim @continues(old self) and identical(@run, old @run)
+  claim @planned?.hole == (holes.last() else (old @planned)?.hole)
+
+  for done, hole in holes {
+    invariant @continues(old self) and identical(@run, old @run)
+    invariant @planned?.hole == (holes[..done].last() else (old @planned)?.hole)
+
+    @sew_to(hole)
+  }
 }
 
 fn Cleaner.sew_to(edit self, to: Point) {

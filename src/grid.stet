@@ -14,6 +14,8 @@ pub fn Point.squared_distance(self, other: Point) -> Int {
   (other.x - @x) * (other.x - @x) + (other.y - @y) * (other.y - @y)
 }
 
+pub fn Point.distance(self, other: Point) -> F64 { F64(@squared_distance(other)).sqrt() }
+
 // What the claims mean by a length. It shares no arithmetic with the code.
 pub spec fn spans_at_most(from: Point, to: Point, length: Int) -> Bool {
   (to.x - from.x) * (to.x - from.x) + (to.y - from.y) * (to.y - from.y) <= length * length

@@ -1,69 +1,116 @@
 // Merges the tiny stitches of one run of sewing.
 //
-// Holes in a row that are all too close to the first of them form a cluster. One hole of each is
-// kept: its corner if it has one, or else its first. A corner is judged against the holes on either
-// side of the whole cluster, since between tiny stitches on a grid nearly every turn is sharp.
-import ./grid { Length, Point }
+// Holes in a row that are all too close to the first of them form a cluster. Between tiny stitches
+// on a grid nearly every turn is sharp, so a corner only shows against holes well away on both
+// sides. It may be a cluster's last hole, so a cluster is held until the one after it has ended
+// too. Then the first corner is kept, or else the first hole, and the holes near it merge into it.
+import ./grid { Point }
+import ./limits { Minimum }
 
 // Rounding to the grid can put a hole of a straight line this far off it.
 const grid_noise = 1.0
 
-type Cluster { first: Point, others: Set<Point> = Set() }
-
 pub type Merger {
-  shortest: Length,
-  pub readonly kept: Point,  // The last hole that was kept.
-  pub readonly last: Point,  // The last hole that was added.
-  cluster: Cluster? = none,
+  shortest: Minimum,
+  pub readonly kept: Point,       // The last hole that was kept.
+  pub readonly last: Point,       // The last hole that was added.
+  held: Set<Point> = Set(),       // The holes that are neither kept nor merged yet, in order.
+  second_cluster: Point? = none,  // The first held hole that isn't near the first of them all.
 }
 
 // The caller sews `start`, which is always kept.
-pub fn Merger.new(start: Point, shortest: Length) -> Merger {
+pub fn Merger.new(start: Point, shortest: Minimum) -> Merger {
   Merger { shortest, kept: start, last: start }
 }
 
-// If this hole ends a cluster, returns the one to keep from that cluster.
-pub fn Merger.add(edit self, hole: Point) -> Point? {
-  claim @last == hole and @kept == (result else old @kept)
+// Returns the holes to keep that this one settles.
+pub fn Merger.add(edit self, hole: Point) -> List<Point> {
+  claim @last == hole and @kept == (result.last() else old @kept)
 
   @last = hole
-  var settled: Point? = none
-  if edit @cluster is some(cluster) {
-    if hole.is_closer_than(@shortest, cluster.first) {
-      // Keeping a hole that's back near the last kept one would leave a tiny stitch.
-      if not hole.is_closer_than(@shortest, @kept) { cluster.others.add(hole) }
-      return none
-    }
+  var settled = List<Point>()
+  while not @held.is_empty() and @is_settled_by(hole) { settled.push(@keep_next()) }
 
-    @kept = cluster.corner(@kept, hole) else cluster.first
-    settled = @kept
+  if not @is_near(@kept, hole) {
+    @held.add(hole)
+    if @second_cluster is none and not @is_near(@held.key_at(0), hole) { @second_cluster = hole }
   }
 
-  @cluster = if hole.is_closer_than(@shortest, @kept) { none } else { Cluster { first: hole } }
   settled
 }
 
 // Returns the rest of the holes to keep. The run's end is always kept, and so is a corner before
 // it.
-pub fn Merger.finish(self) -> List<Point> {
-  claim (result.last() else @kept) == @last
+pub fn Merger.finish(edit self) -> List<Point> {
+  claim (result.last() else old @kept) == old @last
 
-  var holes = List<Point>()
-  if @cluster?.corner(@kept, @last) is some(corner) { holes.push(corner) }
-  if @last != (holes.last() else @kept) { holes.push(@last) }
-  holes
+  var settled = List<Point>()
+  while not @held.is_empty() and not @merges_into_end() { settled.push(@keep_next()) }
+
+  if @kept != @last { settled.push(@last) }
+  settled
 }
 
-// The hole that stands out most from a straight stitch past the cluster, if any stands out.
-fn Cluster.corner(self, before: Point, after: Point) -> Point? {
-  var corner = @first, furthest = @first.squared_distance_to_stitch(before, after)
-  for hole in @others {
-    distance = hole.squared_distance_to_stitch(before, after)
-    if distance > furthest {
-      corner = hole
-      furthest = distance
+fn Merger.is_near(self, a: Point, b: Point) -> Bool { a.is_closer_than(@shortest, b) }
+
+// Whether the needle has gone far enough past the first held cluster to judge it.
+fn Merger.is_settled_by(self, hole: Point) -> Bool {
+  require not @held.is_empty()
+
+  if @second_cluster is some(start) { return not @is_near(start, hole) }
+  if @is_near(@held.key_at(0), hole) { return false }
+
+  // A lone hole leaves no choice. And a needle that's come back to the kept hole has turned
+  // around, so this hole may be a corner and mustn't merge into that one.
+  @held.size == 1 or @is_near(@kept, hole)
+}
+
+fn Merger.merges_into_end(self) -> Bool {
+  @held.all(hole => @is_near(@last, hole)) and find_corner(@kept, @held.keys(), @last) is none
+}
+
+fn Merger.keep_next(edit self) -> Point {
+  require not @held.is_empty()
+
+  kept = if @held.size == 1 { @held.key_at(0) } else { @choose() }
+  shortest = @shortest
+  @held.retain(hole => not kept.is_closer_than(shortest, hole))
+  @kept = kept
+
+  rest = @held.keys()
+  @second_cluster = rest.first_where(hole => not @is_near(rest[0], hole))
+  kept
+}
+
+// Narrows the held holes down to the next one to keep. That's never one that a corner further on
+// would merge into.
+fn Merger.choose(self) -> Point {
+  require not @held.is_empty()
+
+  var holes = @held.keys(), after = @last
+  loop {
+    at = find_corner(@kept, holes, after) else return holes[0]
+    corner = holes[at]
+    if holes[at..].find_where(hole => not @is_near(corner, hole)) is some(count) {
+      // The needle may have turned again since, so look again from nearer.
+      after = holes[at + count]
+      holes.truncate(at + count)
+    } else {
+      holes = holes[..at].filter(hole => not @is_near(corner, hole))
+      if holes.is_empty() { return corner }
+      after = corner
     }
   }
+}
 
-  if furthest > grid_noise * grid_noise { corner } else { none }
+// Finds the hole that's the longest way around from `before` to `after`, unless it's on the line
+// between them. The hole that's furthest from that line may be beside the tip, if the corner's two
+// sides differ in length.
+fn find_corner(before: Point, holes: [Point], after: Point) -> Int? {
+  at = try holes.find_max_by(hole => before.distance(hole) + hole.distance(after))
+  if holes[at].squared_distance_to_stitch(before, after) > grid_noise * grid_noise {
+    at
+  } else {
+    none
+  }
 }

@@ -1,11 +1,8 @@
 fn points(pairs: [(i16, i16)]) -> List<Point> { pairs.map(((x, y)) => Point(x, y)) }
 
-fn merged(run: [Point], shortest: Length = 4) -> List<Point> {
+fn merged(run: [Point], shortest: Minimum = 4) -> List<Point> {
   var merger = Merger(run[0], shortest), kept: List<Point> = [run[0]]
-  for hole in run[1..] {
-    if merger.add(hole) is some(settled) { kept.push(settled) }
-  }
-
+  for hole in run[1..] { kept.append(merger.add(hole)) }
   kept + merger.finish()
 }
 
@@ -59,10 +56,88 @@ test "shapes of tiny stitches keep every corner, at any size" {
   expect merged(crawl(corners)).filter(hole => corners.has(hole)) == corners
 }
 
+test "a right angle on a slope keeps its tip" {
+  side = points([(-6, 5), (-6, 4), (-5, 4), (-4, 3), (-3, 2), (-2, 2), (-2, 1), (-1, 1), (0, 0)])
+  other_side = points([(1, 1), (1, 2), (2, 2), (2, 3), (3, 4), (4, 5), (4, 6)])
+  expect merged(side + other_side) == points([(-6, 5), (0, 0), (4, 6)])
+}
+
+fn rounded(x: F64, y: F64) -> Point {
+  Point(x.round().to_int_clamped(-999, 999), y.round().to_int_clamped(-999, 999))
+}
+
+fn polar(length: Int, degrees: Int) -> Point {
+  angle = F64(degrees).to_radians()
+  rounded(F64(length) * angle.cos(), F64(length) * angle.sin())
+}
+
+// Joins the corners as a shrunken design does, with even stitches that are rounded to the grid.
+fn shrunken(corners: [Point], stitch: F64) -> List<Point> {
+  var run: List<Point> = [corners[0]]
+  for i in 1..corners.size {
+    (from, to) = (corners[i - 1], corners[i])
+    count = (from.distance(to) / stitch).ceil().to_int_clamped(1, 999)
+    for done in 1..=count {
+      part = F64(done) / F64(count)
+      run.push(
+        rounded(F64(from.x) + F64(to.x - from.x) * part, F64(from.y) + F64(to.y - from.y) * part)
+      )
+    }
+  }
+
+  run
+}
+
+const tip = Point(0, 0)
+
+test "a right angle or a sharper one keeps its tip, at every slope" {
+  (shortest, angle, stitch) = (each(3, 4, 7), each(20, 45, 70, 90, -90), each(0.5, 1.0, 1.4, 2.5))
+  for slope in 0..360 {
+    // The first side's length sets where in a cluster the tip falls.
+    for side in 2 * shortest..3 * shortest {
+      corners = [polar(side, slope), tip, polar(2 * shortest + slope % 7, slope + angle)]
+      expect merged(shrunken(corners, stitch), shortest).has(tip)
+    }
+  }
+}
+
+// Stitches of under a unit can round to a flat tip, whose two holes are equally sharp. At a blunt
+// corner, or with a minimum of 2, rounding can even make the next hole the sharper one.
+test "where rounding blurs a tip, it or the hole beside it is kept" {
+  (shortest, angle, stitch) = (each(2, 3, 4, 7), each(20, 70, 90, 120), each(0.7, 0.8, 1.0, 2.5))
+  for slope in 0..360 {
+    corners = [polar(2 * shortest + slope % 7, slope), tip, polar(3 * shortest, slope + angle)]
+    expect merged(shrunken(corners, stitch), shortest).any(hole => hole.squared_distance(tip) <= 2)
+  }
+}
+
+test "small squares, triangles and stairs keep every corner, at every slope" {
+  (shortest, stitch) = (each(3, 4, 7), each(0.5, 1.0, 1.4, 2.5))
+  for x in -3 * shortest..=3 * shortest {
+    for y in -3 * shortest..=3 * shortest {
+      if 4 * (x * x + y * y) < 9 * shortest * shortest { continue }  // Under 1.5 minimums.
+
+      start: List<Point> = [Point(0, 0), Point(x, y), Point(x - y, x + y)]
+      square = start + [Point(-y, x), Point(0, 0)]
+      triangle = start + [Point(0, 0)]
+      stairs = start + [Point(2 * x - y, x + 2 * y), Point(2 * (x - y), 2 * (x + y))]
+      for corners in [square, triangle, stairs] {
+        kept = merged(shrunken(corners, stitch), shortest)
+        expect kept.filter(hole => corners.has(hole)) == corners
+      }
+    }
+  }
+}
+
+test "a cluster that's wider than the minimum keeps a hole on each side" {
+  run = points([(0, 0), (20, 0), (20, 3), (20, -3), (40, 20)])
+  expect merged(run) == points([(0, 0), (20, 3), (20, -3), (40, 20)])
+}
+
 test "a needle that dithers for a long time doesn't fill the memory" {
   var merger = Merger(Point(0, 0), 4)
-  for i in 0..10_000 { expect merger.add(Point(20 + i % 3, i % 2)) is none }
-  expect merger.cluster?.others.size == 6
+  for i in 0..10_000 { expect merger.add(Point(20 + i % 3, i % 2)).is_empty() }
+  expect merger.held.size == 6
 }
 
 type Twitch = Int where -4 <= it <= 4
@@ -77,6 +152,6 @@ test "merging keeps the ends, and leaves no tiny stitch but the last" (steps: [(
 
   kept = merged(run, shortest)
   expect kept.last() == at and kept.all(hole => run.has(hole))
-  expect run.all(hole => kept.any(near => near.is_closer_than(2 * shortest, hole)))
+  expect run.all(hole => kept.any(near => near.is_closer_than(shortest, hole)))
   for i in 1..kept.size - 1 { expect not kept[i].is_closer_than(shortest, kept[i - 1]) }
 }
