@@ -30,8 +30,9 @@
 - An uncut jump shorter than `--min-stitch` is merged as a tiny stitch would be.
 - A `cut` with no thread to cut is dropped, and so is a jump that goes nowhere. A color is kept even
   if it repeats or sews nothing.
-- A lock goes two steps along the neighboring stitch and back, or one step if that stitch is short.
-  If there's no stitch of at least `--min-stitch` to follow, it goes sideways, and may show.
+- A lock goes two steps along the neighboring stitch and back, or one step if that stitch is short
+  or two would be tiny. If there's no stitch of at least `--min-stitch` to follow, it goes sideways,
+  and may show.
 - A design's own locks aren't recognized. Tiny ones are merged away, and larger ones stay beside the
   new ones, so a design should be cleaned only once.
 - Crowding counts the last 128 holes, across cuts and colors. Locks count, but aren't moved.

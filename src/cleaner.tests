@@ -97,6 +97,10 @@ test "locks don't stray along a short jump between two lone holes" {
     == "jump 0 0, 0 0, 4 0, 8 0, 4 0, 0 0, jump 22 2, 22 2, 18 2, 14 2, 18 2, 22 2, cut"
 }
 
+test "the locks of a short diagonal have no tiny stitch" {
+  expect cleaned("0 0, 5 5") == "jump 0 0, 0 0, 3 3, 0 0, 5 5, 2 2, 5 5, cut"
+}
+
 // Generated designs mix tiny moves with long ones, so that clusters and short jumps are common.
 type Twitch = Int where -5 <= it <= 5
 type Small = Int where 0 <= it <= 6

@@ -21,6 +21,10 @@ pub spec fn spans_at_most(from: Point, to: Point, length: Int) -> Bool {
   (to.x - from.x) * (to.x - from.x) + (to.y - from.y) * (to.y - from.y) <= length * length
 }
 
+pub spec fn spans_under(from: Point, to: Point, length: Int) -> Bool {
+  (to.x - from.x) * (to.x - from.x) + (to.y - from.y) * (to.y - from.y) < length * length
+}
+
 pub fn Point.is_within(self, length: Length, other: Point) -> Bool {
   claim result == spans_at_most(self, other, length)
 
@@ -28,6 +32,8 @@ pub fn Point.is_within(self, length: Length, other: Point) -> Bool {
 }
 
 pub fn Point.is_closer_than(self, length: Length, other: Point) -> Bool {
+  claim result == spans_under(self, other, length)
+
   @squared_distance(other) < length * length
 }
 
@@ -45,3 +51,31 @@ pub fn Point.squared_distance_to_stitch(self, start: Point, end: Point) -> F64 {
 expect Point(5, 3).squared_distance_to_stitch(Point(0, 0), Point(10, 0)) == 9.0
 expect Point(12, 0).squared_distance_to_stitch(Point(0, 0), Point(10, 0)) == 4.0
 expect Point(3, 4).squared_distance_to_stitch(Point(0, 0), Point(0, 0)) == 25.0
+
+pub proof fn triangle_inequality(from: Point, via: Point, to: Point, first: Int, second: Int) {
+  require first >= 0, second >= 0, spans_under(from, via, first), spans_at_most(via, to, second)
+  claim spans_under(from, to, first + second)
+
+  dot_product_limit(via.x - from.x, via.y - from.y, to.x - via.x, to.y - via.y, first, second)
+}
+
+proof fn dot_product_limit(x: Int, y: Int, u: Int, v: Int, first: Int, second: Int) {
+  require first >= 0, second >= 0, x * x + y * y <= first * first, u * u + v * v <= second * second
+  claim x * u + y * v <= first * second
+
+  prove (x * v - y * u) * (x * v - y * u) >= 0
+  prove (x * u + y * v) * (x * u + y * v) <= (x * x + y * y) * (u * u + v * v)
+
+  product_grows(x * x + y * y, u * u + v * v, first * first, second * second)
+  root_grows(x * u + y * v, first * second)
+}
+
+proof fn product_grows(a: Int, b: Int, larger_a: Int, larger_b: Int) {
+  require 0 <= a <= larger_a, 0 <= b <= larger_b
+  claim a * b <= larger_a * larger_b
+}
+
+proof fn root_grows(a: Int, b: Int) {
+  require b >= 0, a * a <= b * b
+  claim a <= b
+}

@@ -1,6 +1,6 @@
 // Locking stitches, which keep a cut end from unraveling.
 import ./divide { divide }
-import ./grid { Point }
+import ./grid { Point, spans_under, triangle_inequality }
 import ./limits { Limits }
 import ./rules { is_small_stitch }
 
@@ -22,7 +22,27 @@ pub fn lock(anchor: Point, guide: Point, limits: Limits) -> List<Point> {
 
   // A short stitch has room for one step. Sewing that twice would crowd both of its holes.
   if steps.size == 1 { return [steps[0], anchor] }
+
+  is_tiny = anchor.is_closer_than(limits.min_stitch, steps[0])
+    or steps[0].is_closer_than(limits.min_stitch, steps[1])
+  if is_tiny and full_step(anchor, toward, limits) is some(step) { return [step, anchor] }
+
   [steps[0], steps[1], steps[0], anchor]
+}
+
+// The nearest hole on the way that isn't a tiny stitch away, unless that's too far for a lock.
+fn full_step(anchor: Point, toward: Point, limits: Limits) -> Point? {
+  claim if result is some(step) {
+    is_small_stitch(anchor, step, limits)
+  } else {
+    limits.lock_stitch < limits.min_stitch + 2 or spans_under(anchor, toward, limits.min_stitch)
+  }
+
+  holes = divide(anchor, toward, 2)
+  at = try holes.find_where(hole => not anchor.is_closer_than(limits.min_stitch, hole))
+  spec before = if at == 0 { anchor } else { holes[at - 1] }
+  proof triangle_inequality(anchor, before, holes[at], limits.min_stitch, 2)
+  if anchor.is_within(limits.lock_stitch, holes[at]) { holes[at] } else { none }
 }
 
 // The guide for a hole that has no stitch long enough to hold a lock. It's two steps away, toward

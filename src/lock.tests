@@ -15,3 +15,13 @@ test "a lone hole is locked, even at the edge of the grid" {
   expect lock(edge, edge, defaults)
     == [Point(side * 999_996, 0), Point(side * 999_992, 0), Point(side * 999_996, 0), edge]
 }
+
+test "a lock takes one step if two would be tiny" {
+  expect lock(Point(0, 0), Point(5, 5), defaults) == [Point(3, 3), Point(0, 0)]
+  expect lock(Point(5, 5), Point(0, 0), defaults) == [Point(2, 2), Point(5, 5)]
+}
+
+test "a lock is tiny if the options ask for that" {
+  expect lock(Point(0, 0), Point(30, 0), Limits { ..defaults, lock_stitch: 3 })
+    == [Point(3, 0), Point(6, 0), Point(3, 0), Point(0, 0)]
+}

@@ -1,5 +1,5 @@
 // The rules of NOTES.md, as a model of a machine that sews the output. Only claims use this.
-import ./grid { Point, spans_at_most }
+import ./grid { Point, spans_at_most, spans_under }
 import ./limits { Limits }
 import ./moves { Move }
 
@@ -60,6 +60,13 @@ pub spec fn has_lock(holes: [Point], first: Int, last: Int, limits: Limits) -> B
     and every i in first..last { is_small_stitch(holes[i], holes[i + 1], limits) }
 }
 
+// It may only be tiny if the limits leave no room for rounding to the grid.
 pub spec fn is_small_stitch(from: Point, to: Point, limits: Limits) -> Bool {
-  from != to and spans_at_most(from, to, limits.lock_stitch)
+  from != to
+    and spans_at_most(from, to, limits.lock_stitch)
+    and (limits.lock_stitch < limits.min_stitch + 2 or not is_tiny(from, to, limits))
+}
+
+pub spec fn is_tiny(from: Point, to: Point, limits: Limits) -> Bool {
+  spans_under(from, to, limits.min_stitch)
 }
