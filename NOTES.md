@@ -16,6 +16,9 @@
 4. The colors come out in the order they went in, with none lost or added.
 5. The crest doesn't drift: every position is on the grid, and the needle ends where the design does.
 6. The crest keeps its shape: corners stay, and the sewing keeps close to the design's lines.
+7. No stitch, or thread of an uncut jump, is under the minimum. The exceptions are a run's last
+   stitch, since both ends of a run stay, and locks if `--lock-stitch` is under the minimum plus 2.
+   Even those never pierce the same hole twice in a row.
 
 ## Other rules
 - A run is the sewing between jumps or cuts. It starts with a hole where the jump landed, or where
@@ -24,7 +27,6 @@
 - Where rounding blurs a corner's tip, the hole beside it may be kept instead. That happens at blunt
   corners, with stitches of under a unit, and with a `--min-stitch` of 2. A corner whose side is
   under one and a half times `--min-stitch` may merge into a hole near it.
-- Merging keeps both ends of a run, so its last stitch may stay tiny.
 - Jumps in a row are measured from the last hole, so short ones that add up to a long one are cut.
   Those that stay short become one jump.
 - An uncut jump shorter than `--min-stitch` is merged as a tiny stitch would be.

@@ -1,13 +1,13 @@
 // The filter: it takes a design's moves one at a time, and gives back the cleaned ones.
 // Stitches are merged, then divided, then eased, and last the needle adds the locks.
 import ./divide { divide }
-import ./ease { Link, reaches }
-import ./grid { Point, spans_at_most }
+import ./ease { Link, suits }
+import ./grid { Point, is_spaced, spans_at_most }
 import ./limits { Limits }
 import ./merge { Merger }
 import ./moves { Move }
 import ./needle { Needle }
-import ./rules { Machine, replay }
+import ./rules { Machine, is_tiny, replay }
 
 type Planned { hole: Point, by_jump: Bool }
 
@@ -115,6 +115,7 @@ fn Cleaner.cut(edit self) {
 
 fn Cleaner.start_run(edit self, at: Point) {
   proved require @is_in_step() and (@position else at) == at
+  proved require if @run is some(run) { not is_tiny(run.last, at, @limits()) }
   claim @continues(old self) and @is_merging() and @run?.last == at
 
   @end_run()
@@ -129,6 +130,7 @@ fn Cleaner.end_run(edit self) {
 
   var run = @run.take() else return
   @sew_through(run.finish())
+  if run.kept != run.last { @sew_to(run.last) }  // The end is kept, even if its stitch is tiny.
 }
 
 fn Cleaner.merge(edit self, hole: Point) {
@@ -141,12 +143,13 @@ fn Cleaner.merge(edit self, hole: Point) {
 }
 
 fn Cleaner.sew_through(edit self, holes: [Point]) {
-  proved require @can_sew_planned() and @planned is not none
-  claim @continues(old self) and identical(@run, old @run)
+  proved require @can_sew_planned() and @plans_full_stitch()
+  proved require @planned is some(planned) and is_spaced(planned.hole, holes, @limits().min_stitch)
+  claim @continues(old self) and identical(@run, old @run) and @plans_full_stitch()
   claim @planned?.hole == (holes.last() else (old @planned)?.hole)
 
   for done, hole in holes {
-    invariant @continues(old self) and identical(@run, old @run)
+    invariant @continues(old self) and identical(@run, old @run) and @plans_full_stitch()
     invariant @planned?.hole == (holes[..done].last() else (old @planned)?.hole)
 
     @sew_to(hole)
@@ -154,27 +157,32 @@ fn Cleaner.sew_through(edit self, holes: [Point]) {
 }
 
 fn Cleaner.sew_to(edit self, to: Point) {
-  proved require @can_sew_planned() and @planned is not none
+  proved require @can_sew_planned() and @plans_full_stitch()
+  proved require @planned is some(planned) and planned.hole != to
   claim @continues(old self) and identical(@run, old @run) and @planned?.hole == to
+  claim @plans_full_stitch() or (old self).is_tiny_step(to)
 
   from = @planned?.hole else panic("a run starts with a hole")
   ends = divide(from, to, @limits().max_stitch)
   for done, end in ends {
     invariant @planned?.hole == (ends[..done].last() else from)
+    invariant @continues(old self) and identical(@run, old @run)
+    invariant @plans_full_stitch() or (done == ends.size and is_tiny(from, to, @limits()))
 
     @plan(Planned { hole: end, by_jump: false })
   }
 }
 
 fn Cleaner.plan(edit self, next: Planned) {
-  proved require @can_sew_planned()
+  proved require @can_sew_planned() and (next.by_jump or @plans_full_stitch())
   proved require if @planned is some(planned) {
-    next.is_in_reach(planned.hole, @limits())
+    next.can_follow(planned.hole, @limits())
   } else {
     @needle.hole() is none
   }
 
   claim @continues(old self) and identical(@run, old @run) and @planned == next
+  claim @plans_full_stitch() or (old self).is_tiny_step(next.hole)
 
   @sew_planned(Link { hole: next.hole, longest: @limits().reach(next.by_jump) })
   @planned = next
@@ -184,7 +192,9 @@ fn Cleaner.sew_planned(edit self, after: Link?) {
   proved require @can_sew_planned()
   claim @continues(old self) and identical(@run, old @run) and @planned is none
   claim if old @planned is some(was) {
-    @needle.hole() is some(sewn) and (sewn == was.hole or reaches(after, sewn))
+    @needle.hole() is some(sewn)
+      and (sewn == was.hole or suits(after, sewn, @limits()))
+      and (@needle.can_go_on() or not (old self).plans_full_stitch())
   } else {
     @needle.hole() == (old @needle).hole()
   }
@@ -213,15 +223,31 @@ spec fn Cleaner.is_in_step(self) -> Bool {
     and spans_at_most(run.last, at, @limits().max_jump)
 }
 
-spec fn Cleaner.is_merging(self) -> Bool { @run is some(run) and @planned?.hole == run.kept }
+spec fn Cleaner.is_merging(self) -> Bool {
+  @run is some(run)
+    and run.shortest == @limits().min_stitch
+    and @planned?.hole == run.kept
+    and @plans_full_stitch()
+}
 
 spec fn Cleaner.can_sew_planned(self) -> Bool {
   (some(planned), some(hole)) = (@planned, @needle.hole()) else return true
-  planned.is_in_reach(hole, @limits())
+  planned.can_follow(hole, @limits()) and (planned.by_jump or @needle.can_go_on())
 }
 
-spec fn Planned.is_in_reach(self, from: Point, limits: Limits) -> Bool {
+spec fn Cleaner.plans_full_stitch(self) -> Bool {
+  not (@needle.hole() is some(hole) and @is_tiny_step(hole))
+}
+
+// A stitch between the planned hole and this one would be tiny.
+spec fn Cleaner.is_tiny_step(self, hole: Point) -> Bool {
+  @planned is some(planned) and is_tiny(planned.hole, hole, @limits())
+}
+
+spec fn Planned.can_follow(self, from: Point, limits: Limits) -> Bool {
   spans_at_most(from, @hole, limits.reach(@by_jump))
+    and from != @hole
+    and not (@by_jump and is_tiny(from, @hole, limits))
 }
 
 // What every helper preserves.

@@ -1,6 +1,7 @@
 // Divides a long stitch into even pieces.
-import ./grid { Coordinate, Point, max_coordinate, spans_at_most }
+import ./grid { Coordinate, Point, is_spaced, max_coordinate, spans_at_most, spans_under }
 import ./limits { StitchLimit }
+import ./squares { factor_cancels, square_grows }
 
 // Each piece moves at least one step across the grid.
 type PieceCount = Int where 1 <= it <= 2 * max_coordinate
@@ -18,6 +19,9 @@ pub fn divide(from: Point, to: Point, longest: StitchLimit) -> List<Point> {
     result[0] != from and every i in 1..result.size { result[i - 1] != result[i] }
   }
 
+  // If it's divided at all, no piece is much under half of the limit.
+  claim result.size == 1 or is_spaced(from, result, longest / 2 - 1)
+
   count = count_pieces(from, to, longest)
   var ends = List<Point>()
   for done in 0..count {
@@ -31,7 +35,9 @@ pub fn divide(from: Point, to: Point, longest: StitchLimit) -> List<Point> {
 
   proof piece_fits(from, to, from, ends[0], 0, count, longest)
   prove every i in 1..count {
-    spans_at_most(ends[i - 1], ends[i], longest) and (from == to or ends[i - 1] != ends[i])
+    spans_at_most(ends[i - 1], ends[i], longest)
+      and (from == to or ends[i - 1] != ends[i])
+      and not spans_under(ends[i - 1], ends[i], longest / 2 - 1)
   } by {
     piece_fits(from, to, ends[i - 1], ends[i], i, count, longest)
   }
@@ -44,15 +50,19 @@ pub fn divide(from: Point, to: Point, longest: StitchLimit) -> List<Point> {
 fn count_pieces(from: Point, to: Point, longest: StitchLimit) -> PieceCount {
   claim is_good_count(from, to, result, longest)
 
+  (span_x, span_y) = ((to.x - from.x).abs(), (to.y - from.y).abs())
   length = from.squared_distance(to).isqrt()
-  proof diagonal_is_short((to.x - from.x).abs(), (to.y - from.y).abs(), length)
+  proof diagonal_is_short(span_x, span_y, length)
   var count = max(length / longest, 1)
+  proof first_count_is_few(span_x, span_y, length, count, longest)
   loop {
     invariant 1 <= count <= max(grid_steps(from, to), 1)
+    invariant are_few(span_x, span_y, count, longest)
 
-    width = (to.x - from.x).abs().ceil_div(count)
-    height = (to.y - from.y).abs().ceil_div(count)
+    width = span_x.ceil_div(count)
+    height = span_y.ceil_div(count)
     if width * width + height * height <= longest * longest { return count }
+    proof next_count_is_few(span_x, span_y, count, longest)
     count += 1
   }
 }
@@ -78,12 +88,63 @@ spec fn grid_steps(from: Point, to: Point) -> Int {
   max((to.x - from.x).abs(), (to.y - from.y).abs())
 }
 
-// There are enough pieces for each to be short, and few enough for each to move the needle.
+// There are enough pieces for each to be short, and few enough for none to be tiny.
 spec fn is_good_count(from: Point, to: Point, count: Int, longest: Int) -> Bool {
   if not (1 <= count <= max(grid_steps(from, to), 1)) { return false }
   width = (to.x - from.x).abs().ceil_div(count)
   height = (to.y - from.y).abs().ceil_div(count)
   width * width + height * height <= longest * longest
+    and are_few((to.x - from.x).abs(), (to.y - from.y).abs(), count, longest)
+}
+
+// Even a piece that's rounded down both ways is nearly half of the limit.
+spec fn are_few(span_x: Int, span_y: Int, count: Int, longest: Int) -> Bool {
+  if count <= 1 { return true }
+  (width, height, shortest) = (span_x / count, span_y / count, longest / 2 - 1)
+  width * width + height * height >= shortest * shortest
+}
+
+proof fn first_count_is_few(span_x: Int, span_y: Int, length: Int, count: Int, longest: Int) {
+  require span_x >= 0, span_y >= 0, length >= 0, longest >= 2
+  require length * length <= span_x * span_x + span_y * span_y, count == max(length / longest, 1)
+  claim are_few(span_x, span_y, count, longest)
+
+  if count == 1 { return }
+  (wider, taller) = (2 * (span_x / count) + 1, 2 * (span_y / count) + 1)
+  square_grows(span_x, count * wider)
+  square_grows(span_y, count * taller)
+  square_grows(count * longest, length)
+  factor_cancels(count * count, longest * longest, wider * wider + taller * taller)
+  half_is_long(span_x / count, span_y / count, longest)
+}
+
+// One more piece makes each at least half as long as it was, rounded down.
+proof fn next_count_is_few(span_x: Int, span_y: Int, count: Int, longest: Int) {
+  require span_x >= 0, span_y >= 0, count >= 1, longest >= 2
+
+  spec width = span_x.ceil_div(count)
+  spec height = span_y.ceil_div(count)
+
+  require width * width + height * height > longest * longest
+
+  claim are_few(span_x, span_y, count + 1, longest)
+
+  square_grows(width, 2 * (span_x / (count + 1)) + 1)
+  square_grows(height, 2 * (span_y / (count + 1)) + 1)
+  half_is_long(span_x / (count + 1), span_y / (count + 1), longest)
+}
+
+proof fn half_is_long(width: Int, height: Int, longest: Int) {
+  require width >= 0, height >= 0, longest >= 2
+  require (2 * width + 1) * (2 * width + 1) + (2 * height + 1) * (2 * height + 1)
+    >= longest * longest
+
+  spec shortest = longest / 2 - 1
+  claim width * width + height * height >= shortest * shortest
+
+  square_grows(2 * shortest + 2, longest)
+  if width >= shortest { square_grows(shortest, width) }
+  if height >= shortest { square_grows(shortest, height) }
 }
 
 proof fn diagonal_is_short(width: Int, height: Int, length: Int) {
@@ -104,6 +165,7 @@ proof fn piece_fits(
   require is_piece_end(start, from, to, part, count), is_piece_end(end, from, to, part + 1, count)
   claim spans_at_most(start, end, longest)
   claim from == to or start != end
+  claim count == 1 or not spans_under(start, end, longest / 2 - 1)
 
   side_fits(from.x, to.x, start.x, end.x, part, count)
   side_fits(from.y, to.y, start.y, end.y, part, count)
@@ -114,8 +176,10 @@ proof fn side_fits(from: Int, to: Int, start: Int, end: Int, part: Int, count: I
   require is_nearest(start, from, to, part, count), is_nearest(end, from, to, part + 1, count)
 
   spec widest = (to - from).abs().ceil_div(count)
-  claim (end - start) * (end - start) <= widest * widest
+  spec narrowest = (to - from).abs() / count
+  claim narrowest * narrowest <= (end - start) * (end - start) <= widest * widest
   claim if count <= (to - from).abs() { start != end }
 
   prove -widest <= end - start <= widest
+  square_grows(narrowest, (end - start).abs())
 }

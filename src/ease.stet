@@ -1,15 +1,16 @@
 // Eases spots where recent needle holes crowd together, by moving the next hole a little aside.
 import ./grid { Coordinate, Length, Point, spans_at_most }
 import ./limits { Limits, Nudge }
+import ./rules { is_tiny }
 
 const remembered_holes = 128
 
 // A neighboring hole on the same thread, and how long the thread to it may be.
 pub data Link { hole: Point, longest: Length }
 
-pub spec fn reaches(neighbor: Link?, place: Point) -> Bool {
+pub spec fn suits(neighbor: Link?, place: Point, limits: Limits) -> Bool {
   link = neighbor else return true
-  spans_at_most(link.hole, place, link.longest)
+  spans_at_most(link.hole, place, link.longest) and not is_tiny(link.hole, place, limits)
 }
 
 // The cloth keeps its holes, so these span cuts and colors, and include the locks' holes.
@@ -32,7 +33,7 @@ pub fn RecentHoles.ease(
   limits: Limits,
 ) -> Point {
   claim spans_at_most(planned, result, limits.max_nudge)
-  claim result == planned or (reaches(before, result) and reaches(after, result))
+  claim result == planned or (suits(before, result, limits) and suits(after, result, limits))
 
   var best = planned, best_cost = (@excess(planned, limits), 0)
   if best_cost.0 == 0 { return planned }

@@ -1,4 +1,5 @@
 // The machine's integer grid. Lengths are compared by their squares, so no comparison rounds.
+import ./squares { dot_product_limit }
 
 // At 0.1 mm a unit this is 100 m, far beyond any frame. It keeps the squares from overflowing.
 pub const max_coordinate = 1_000_000
@@ -23,6 +24,12 @@ pub spec fn spans_at_most(from: Point, to: Point, length: Int) -> Bool {
 
 pub spec fn spans_under(from: Point, to: Point, length: Int) -> Bool {
   (to.x - from.x) * (to.x - from.x) + (to.y - from.y) * (to.y - from.y) < length * length
+}
+
+// The stitches from `start` through these holes are each at least `length` long.
+pub spec fn is_spaced(start: Point, holes: [Point], length: Int) -> Bool {
+  (holes.size == 0 or not spans_under(start, holes[0], length))
+    and every i in 1..holes.size { not spans_under(holes[i - 1], holes[i], length) }
 }
 
 pub fn Point.is_within(self, length: Length, other: Point) -> Bool {
@@ -57,25 +64,4 @@ pub proof fn triangle_inequality(from: Point, via: Point, to: Point, first: Int,
   claim spans_under(from, to, first + second)
 
   dot_product_limit(via.x - from.x, via.y - from.y, to.x - via.x, to.y - via.y, first, second)
-}
-
-proof fn dot_product_limit(x: Int, y: Int, u: Int, v: Int, first: Int, second: Int) {
-  require first >= 0, second >= 0, x * x + y * y <= first * first, u * u + v * v <= second * second
-  claim x * u + y * v <= first * second
-
-  prove (x * v - y * u) * (x * v - y * u) >= 0
-  prove (x * u + y * v) * (x * u + y * v) <= (x * x + y * y) * (u * u + v * v)
-
-  product_grows(x * x + y * y, u * u + v * v, first * first, second * second)
-  root_grows(x * u + y * v, first * second)
-}
-
-proof fn product_grows(a: Int, b: Int, larger_a: Int, larger_b: Int) {
-  require 0 <= a <= larger_a, 0 <= b <= larger_b
-  claim a * b <= larger_a * larger_b
-}
-
-proof fn root_grows(a: Int, b: Int) {
-  require b >= 0, a * a <= b * b
-  claim a <= b
 }

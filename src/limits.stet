@@ -19,7 +19,7 @@ pub data Limits {
   crowd_radius: Length,
   crowd_holes: HoleCount,
   max_nudge: Nudge,
-} where lock_stitch <= max_stitch and max_jump <= max_stitch
+} where lock_stitch <= max_stitch and max_jump <= max_stitch and 2 * min_stitch + 2 <= max_stitch
 
 // How far an uncut thread may go from one hole to the next.
 pub fn Limits.reach(self, by_jump: Bool) -> Length {

@@ -4,19 +4,20 @@
 // on a grid nearly every turn is sharp, so a corner only shows against holes well away on both
 // sides. It may be a cluster's last hole, so a cluster is held until the one after it has ended
 // too. Then the first corner is kept, or else the first hole, and the holes near it merge into it.
-import ./grid { Point }
+import ./grid { Point, is_spaced, spans_under }
 import ./limits { Minimum }
 
 // Rounding to the grid can put a hole of a straight line this far off it.
 const grid_noise = 1.0
 
 pub type Merger {
-  shortest: Minimum,
+  pub readonly shortest: Minimum,
   pub readonly kept: Point,       // The last hole that was kept.
   pub readonly last: Point,       // The last hole that was added.
   held: Set<Point> = Set(),       // The holes that are neither kept nor merged yet, in order.
   second_cluster: Point? = none,  // The first held hole that isn't near the first of them all.
 }
+  claim every hole in @held { not spans_under(@kept, hole, @shortest) }
 
 // The caller sews `start`, which is always kept.
 pub fn Merger.new(start: Point, shortest: Minimum) -> Merger {
@@ -26,6 +27,7 @@ pub fn Merger.new(start: Point, shortest: Minimum) -> Merger {
 // Returns the holes to keep that this one settles.
 pub fn Merger.add(edit self, hole: Point) -> List<Point> {
   claim @last == hole and @kept == (result.last() else old @kept)
+  claim @shortest == old @shortest and is_spaced(old @kept, result, @shortest)
 
   @last = hole
   var settled = List<Point>()
@@ -39,15 +41,13 @@ pub fn Merger.add(edit self, hole: Point) -> List<Point> {
   settled
 }
 
-// Returns the rest of the holes to keep. The run's end is always kept, and so is a corner before
-// it.
+// Returns the rest of the holes to keep. The caller then sews `last`, unless it's been kept.
 pub fn Merger.finish(edit self) -> List<Point> {
-  claim (result.last() else old @kept) == old @last
+  claim @last == old @last and @kept == (result.last() else old @kept)
+  claim is_spaced(old @kept, result, old @shortest)
 
   var settled = List<Point>()
   while not @held.is_empty() and not @merges_into_end() { settled.push(@keep_next()) }
-
-  if @kept != @last { settled.push(@last) }
   settled
 }
 
@@ -71,6 +71,8 @@ fn Merger.merges_into_end(self) -> Bool {
 
 fn Merger.keep_next(edit self) -> Point {
   require not @held.is_empty()
+  claim @shortest == old @shortest and @last == old @last
+  claim @kept == result and (old @held).has(result)
 
   kept = if @held.size == 1 { @held.key_at(0) } else { @choose() }
   shortest = @shortest
@@ -86,9 +88,12 @@ fn Merger.keep_next(edit self) -> Point {
 // would merge into.
 fn Merger.choose(self) -> Point {
   require not @held.is_empty()
+  claim @held.has(result)
 
   var holes = @held.keys(), after = @last
   loop {
+    invariant holes.size > 0 and every hole in holes { @held.has(hole) }
+
     at = find_corner(@kept, holes, after) else return holes[0]
     corner = holes[at]
     if holes[at..].find_where(hole => not @is_near(corner, hole)) is some(count) {

@@ -3,7 +3,9 @@ fn points(pairs: [(i16, i16)]) -> List<Point> { pairs.map(((x, y)) => Point(x, y
 fn merged(run: [Point], shortest: Minimum = 4) -> List<Point> {
   var merger = Merger(run[0], shortest), kept: List<Point> = [run[0]]
   for hole in run[1..] { kept.append(merger.add(hole)) }
-  kept + merger.finish()
+  kept.append(merger.finish())
+  if merger.kept != merger.last { kept.push(merger.last) }
+  kept
 }
 
 // Joins the corners with stitches of one grid step.

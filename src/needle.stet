@@ -3,7 +3,7 @@ import ./grid { Point, spans_at_most }
 import ./limits { Limits }
 import ./moves { Move }
 import ./output { Output }
-import ./rules { Machine, starts_locked }
+import ./rules { Machine, is_tiny }
 
 type Thread =
   | loose(at: Point?)                // It's cut. Before the first move, the place isn't known.
@@ -14,8 +14,9 @@ spec fn Thread.describes(self, machine: Machine, limits: Limits) -> Bool {
   match self {
     :loose(at) => machine.at == at and machine.holes.size == 0
     :entered(at) => machine.at == at and machine.holes == [at]
-    :sewing(at, _) =>
-      machine.at == at and machine.holes.last() == at and starts_locked(machine.holes, limits)
+    :sewing(at, _) => machine.at == at
+      and machine.holes.last() == at
+      and machine.is_sound_up_to(machine.holes.size - 1, limits)
   }
 }
 
@@ -35,6 +36,12 @@ pub fn Needle.hole(self) -> Point? {
   }
 }
 
+// After a tiny stitch, only a jump or a cut may come.
+pub spec fn Needle.can_go_on(self) -> Bool {
+  holes = @output.machine().holes
+  holes.size < 2 or not is_tiny(holes[holes.size - 2], holes[holes.size - 1], @limits())
+}
+
 // What stitches, jumps and cuts leave alone.
 pub spec fn Needle.continues(self, before: Needle) -> Bool {
   @output.limits == before.output.limits
@@ -45,7 +52,7 @@ pub spec fn Needle.continues(self, before: Needle) -> Bool {
 // Makes the first hole of a thread.
 pub fn Needle.enter(edit self, at: Point) {
   proved require @hole() is none
-  claim @continues(old self) and @hole() == at
+  claim @continues(old self) and @hole() == at and @can_go_on()
 
   @jump(at)
   @output.add(:stitch(at))
@@ -55,7 +62,9 @@ pub fn Needle.enter(edit self, at: Point) {
 // Takes the thread to its next hole. `by_jump` keeps a short jump of the design as a jump.
 pub fn Needle.stitch(edit self, to: Point, by_jump: Bool) {
   proved require @hole() is some(hole) and spans_at_most(hole, to, @limits().reach(by_jump))
-  claim @continues(old self) and @hole() == to
+  spec is_full = old (@hole() is some(hole) and not is_tiny(hole, to, @limits()))
+  proved require @hole() != to and if by_jump { is_full } else { @can_go_on() }
+  claim @continues(old self) and @hole() == to and @can_go_on() == is_full
 
   from = @hole() else panic("a stitch needs a hole to start from")
 
@@ -66,8 +75,8 @@ pub fn Needle.stitch(edit self, to: Point, by_jump: Bool) {
   @output.add(:stitch(to))
 
   // A tiny stitch has no room for a lock, so that would go along the stitch before it.
-  is_tiny = from.is_closer_than(@output.limits.min_stitch, to)
-  guide = if is_tiny and @thread is :sewing(_, earlier) { earlier } else { behind }
+  is_short = from.is_closer_than(@output.limits.min_stitch, to)
+  guide = if is_short and @thread is :sewing(_, earlier) { earlier } else { behind }
   @thread = :sewing(to, guide)
 }
 

@@ -5,13 +5,15 @@ import ./moves { Move }
 
 pub spec data Machine {
   at: Point?,
-  holes: List<Point>,  // Those made since the last cut.
+  holes: List<Point>,   // Those made since the last cut.
+  run_ends: List<Int>,  // The positions in `holes` of those that a jump came after.
   colors: List<Text>,
   is_safe: Bool,  // Every move so far was allowed.
 }
 
 pub spec fn replay(stream: [Move], limits: Limits) -> Machine {
-  last = stream.last() else return Machine { at: none, holes: [], colors: [], is_safe: true }
+  last = stream.last()
+    else return Machine { at: none, holes: [], run_ends: [], colors: [], is_safe: true }
   replay(stream[..stream.size - 1], limits).after(last, limits)
 }
 
@@ -19,9 +21,9 @@ pub spec fn Machine.after(self, move: Move, limits: Limits) -> Machine {
   is_safe = @is_safe and @allows(move, limits)
   match move {
     :stitch(to) => Machine { ..self, is_safe, at: to, holes: @holes + [to] }
-    :jump(to) => Machine { ..self, is_safe, at: to }
+    :jump(to) => Machine { ..self, is_safe, at: to, run_ends: @run_ends + [@holes.size - 1] }
     :color(name) => Machine { ..self, is_safe, colors: @colors + [name] }
-    :cut => Machine { ..self, is_safe, holes: [] }
+    :cut => Machine { ..self, is_safe, holes: [], run_ends: [] }
   }
 }
 
@@ -31,9 +33,11 @@ pub spec fn Machine.allows(self, move: Move, limits: Limits) -> Bool {
     :stitch(to) => @at is some(from)
       and spans_at_most(from, to, limits.max_stitch)
       and @thread_reaches(to, limits.max_stitch)
+      and @holes.last() != to
     :jump(to) => @thread_reaches(to, limits.max_jump)
+      and not (@holes.last() is some(hole) and is_tiny(hole, to, limits))
     :color(_) => @holes.size == 0
-    :cut => has_both_locks(@holes, 2, limits) or has_both_locks(@holes, 4, limits)
+    :cut => @is_finished(2, limits) or @is_finished(4, limits)
   }
 }
 
@@ -41,16 +45,23 @@ pub spec fn Machine.thread_reaches(self, to: Point, length: Int) -> Bool {
   @holes.size == 0 or spans_at_most(@holes[@holes.size - 1], to, length)
 }
 
-pub spec fn starts_locked(holes: [Point], limits: Limits) -> Bool {
-  has_lock(holes, 0, 2, limits) or has_lock(holes, 0, 4, limits)
+// The thread's last `count` stitches are a lock, and share no stitch with the lock at its start.
+pub spec fn Machine.is_finished(self, count: Int, limits: Limits) -> Bool {
+  end = @holes.size - 1 - count
+  @is_sound_up_to(end, limits) and has_lock(@holes, end, end + count, limits)
 }
 
-// The last `count` stitches are a lock, and share no stitch with the lock at the start.
-pub spec fn has_both_locks(holes: [Point], count: Int, limits: Limits) -> Bool {
-  first = holes.size - 1 - count
-  has_lock(holes, first, first + count, limits)
-    and ((2 <= first and has_lock(holes, 0, 2, limits))
-      or (4 <= first and has_lock(holes, 0, 4, limits)))
+// The thread starts with a lock, and from there to the hole at `end` only the last stitch of a run
+// may be tiny.
+pub spec fn Machine.is_sound_up_to(self, end: Int, limits: Limits) -> Bool {
+  (has_lock(@holes, 0, 2, limits) and @has_full_stitches(2, end, limits))
+    or (has_lock(@holes, 0, 4, limits) and @has_full_stitches(4, end, limits))
+}
+
+pub spec fn Machine.has_full_stitches(self, start: Int, end: Int, limits: Limits) -> Bool {
+  0 <= start <= end < @holes.size and every i in start + 1..end {
+    @run_ends.has(i) or not is_tiny(@holes[i - 1], @holes[i], limits)
+  }
 }
 
 // A lock is small stitches that each move the needle, and that come back to their first hole.

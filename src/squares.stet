@@ -1,0 +1,32 @@
+// Facts about squares and products, for the proofs about lengths.
+
+pub proof fn square_grows(a: Int, b: Int) {
+  require 0 <= a <= b
+  claim a * a <= b * b
+}
+
+pub proof fn factor_cancels(factor: Int, a: Int, b: Int) {
+  require factor > 0, factor * a <= factor * b
+  claim a <= b
+}
+
+pub proof fn dot_product_limit(x: Int, y: Int, u: Int, v: Int, first: Int, second: Int) {
+  require first >= 0, second >= 0, x * x + y * y <= first * first, u * u + v * v <= second * second
+  claim x * u + y * v <= first * second
+
+  prove (x * v - y * u) * (x * v - y * u) >= 0
+  prove (x * u + y * v) * (x * u + y * v) <= (x * x + y * y) * (u * u + v * v)
+
+  product_grows(x * x + y * y, u * u + v * v, first * first, second * second)
+  root_grows(x * u + y * v, first * second)
+}
+
+proof fn product_grows(a: Int, b: Int, larger_a: Int, larger_b: Int) {
+  require 0 <= a <= larger_a, 0 <= b <= larger_b
+  claim a * b <= larger_a * larger_b
+}
+
+proof fn root_grows(a: Int, b: Int) {
+  require b >= 0, a * a <= b * b
+  claim a <= b
+}
