@@ -15,7 +15,8 @@
 3. Thread is never dragged along a long jump, or into the next color.
 4. The colors come out in the order they went in, with none lost or added.
 5. The crest doesn't drift: every position is on the grid, and the needle ends where the design does.
-6. The crest keeps its shape: corners stay, and the sewing keeps close to the design's lines.
+6. The crest keeps its shape: corners stay, and the sewing keeps close to the design's lines. Each
+   hole of the design has one in its own color closer than `--min-stitch` plus `--max-nudge`.
 7. No stitch, or thread of an uncut jump, is under the minimum. The exceptions are a run's last
    stitch, since both ends of a run stay, and locks if `--lock-stitch` is under the minimum plus 2.
    Even those never pierce the same hole twice in a row.

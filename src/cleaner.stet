@@ -2,24 +2,26 @@
 // Stitches are merged, then divided, then eased, and last the needle adds the locks.
 import ./divide { divide }
 import ./ease { Link, suits }
-import ./grid { Point, is_spaced, spans_at_most }
+import ./grid { Point, is_spaced, spans_at_most, spans_under, triangle_inequality }
 import ./limits { Limits }
 import ./merge { Merger }
 import ./moves { Move }
 import ./needle { Needle }
-import ./rules { Machine, is_tiny, replay }
+import ./rules { Design, Machine, Mark, is_tiny, read_design, replay }
 
 type Planned { hole: Point, by_jump: Bool }
 
 pub type Cleaner {
   needle: Needle,
-  pub readonly position: Point? = none,  // Where the design's last stitch or jump ended.
+  pub readonly given: ProofOnly<List<Move>> = proof_only([]),  // Every move that was added.
+  position: Point? = none,  // Where the design's last stitch or jump ended.
   run: Merger? = none,  // The sewing since the last jump or cut.
   planned: Planned? = none,  // The next hole, which can't be eased until the one after is known.
 }
 
 pub fn Cleaner.new(limits: Limits) -> Cleaner {
   claim result.is_ready() and result.limits() == limits and result.returned().size == 0
+  claim result.given.size == 0
 
   Cleaner { needle: Needle(limits) }
 }
@@ -31,23 +33,20 @@ pub spec fn Cleaner.returned(self) -> [Move] { @needle.output.sent }
 
 pub spec fn Cleaner.machine(self) -> Machine { replay(@returned(), @limits()) }
 
+pub spec fn Cleaner.design(self) -> Design { read_design(@given) }
+
 // Returns the moves that this one settles.
 pub fn Cleaner.add(edit self, move: Move) -> List<Move> {
   proved require @is_ready()
   claim @is_ready()
   claim @returned() == (old self).returned() + result and @limits() == (old self).limits()
-  claim @machine().is_safe
-  claim @machine().colors
-    == if move is :color(name) {
-      (old self).machine().colors + [name]
-    } else {
-      (old self).machine().colors
-    }
+  claim @given == old @given + [move]
+  claim @machine().is_safe and @machine().colors == @design().colors
+  claim if move is :color(_) | :cut { @has_caught_up() }
 
-  claim if move is :stitch(to) | :jump(to) {
-    @position == to
-  } else {
-    @position == old @position and @is_parked()
+  // A long jump of the design is cut, and is never sewn in pieces.
+  claim if move is :jump(to) and @design().marks.last() is some(last) {
+    spans_at_most(last.at, to, @limits().max_jump) or @has_caught_up()
   }
 
   match move {
@@ -60,6 +59,7 @@ pub fn Cleaner.add(edit self, move: Move) -> List<Move> {
     }
   }
 
+  @given = proof_only(@given + [move])
   @needle.take_moves()
 }
 
@@ -67,15 +67,16 @@ pub fn Cleaner.add(edit self, move: Move) -> List<Move> {
 pub fn Cleaner.finish(edit self) -> List<Move> {
   proved require @is_ready()
   claim @returned() == (old self).returned() + result and @limits() == (old self).limits()
-  claim @machine().is_safe and @is_parked()
-  claim @machine().colors == (old self).machine().colors and @position == old @position
+  claim @design() == (old self).design()
+  claim @machine().is_safe and @machine().colors == @design().colors and @has_caught_up()
 
   @add(:cut)
 }
 
 fn Cleaner.stitch(edit self, to: Point) {
   proved require @is_in_step()
-  claim @is_in_step() and @needle.continues(old @needle) and @position == to
+  claim @is_in_step() and @builds_on(old self) and @loses_none(old self) and @position == to
+  claim @run?.last == to and @has_taken(to) and @has_taken((old @position) else to)
 
   from = @position else to
 
@@ -90,7 +91,12 @@ fn Cleaner.stitch(edit self, to: Point) {
 // lock there.
 fn Cleaner.jump(edit self, to: Point) {
   proved require @is_in_step()
-  claim @is_in_step() and @needle.continues(old @needle) and @position == to
+  claim @is_in_step() and @builds_on(old self) and @loses_none(old self) and @position == to
+  claim if @run is none {
+    @needle.output.machine().at == to
+  } else {
+    @run?.last == (old @run)?.last
+  }
 
   is_short = @run is some(run) and run.last.is_within(@limits().max_jump, to)
   if not is_short {
@@ -105,6 +111,7 @@ fn Cleaner.jump(edit self, to: Point) {
 fn Cleaner.cut(edit self) {
   proved require @is_in_step()
   claim @continues(old self) and @run is none and @planned is none and @needle.hole() is none
+  claim @loses_none(old self)
   claim if @position is some(at) { @needle.output.machine().at == at }
 
   @end_run()
@@ -117,6 +124,7 @@ fn Cleaner.start_run(edit self, at: Point) {
   proved require @is_in_step() and (@position else at) == at
   proved require if @run is some(run) { not is_tiny(run.last, at, @limits()) }
   claim @continues(old self) and @is_merging() and @run?.last == at
+  claim @loses_none(old self) and @has_taken(at)
 
   @end_run()
   @plan(Planned { hole: at, by_jump: true })
@@ -127,15 +135,22 @@ fn Cleaner.end_run(edit self) {
   proved require @is_in_step()
   claim @continues(old self) and @run is none and @planned?.hole == (old @run)?.last
   claim if @planned is none { @needle.hole() is none }
+  claim @loses_none(old self)
 
   var run = @run.take() else return
+  spec held = run.held
   @sew_through(run.finish())
+  prove every hole in held { run.held.has(hole) or @covers(@mark(hole)) }
+
   if run.kept != run.last { @sew_to(run.last) }  // The end is kept, even if its stitch is tiny.
+  prove every hole in run.held { @covers(@mark(hole)) }
+  prove every hole in held { @covers(@mark(hole)) }
 }
 
 fn Cleaner.merge(edit self, hole: Point) {
   proved require @can_sew_planned() and @is_merging()
   claim @continues(old self) and @is_merging() and @run?.last == hole
+  claim @loses_none(old self) and @has_taken(hole)
 
   edit run = @run else panic("a stitch starts a run first")
   kept = run.add(hole)
@@ -147,10 +162,12 @@ fn Cleaner.sew_through(edit self, holes: [Point]) {
   proved require @planned is some(planned) and is_spaced(planned.hole, holes, @limits().min_stitch)
   claim @continues(old self) and identical(@run, old @run) and @plans_full_stitch()
   claim @planned?.hole == (holes.last() else (old @planned)?.hole)
+  claim every hole in holes { @covers_around(hole) }
 
   for done, hole in holes {
     invariant @continues(old self) and identical(@run, old @run) and @plans_full_stitch()
     invariant @planned?.hole == (holes[..done].last() else (old @planned)?.hole)
+    invariant every earlier in holes[..done] { @covers_around(earlier) }
 
     @sew_to(hole)
   }
@@ -202,22 +219,68 @@ fn Cleaner.sew_planned(edit self, after: Link?) {
   planned = @planned.take() else return
   before = @needle.hole().map(hole => Link { hole, longest: @limits().reach(planned.by_jump) })
   place = @needle.output.recent.ease(before, planned.hole, after, @limits())
+  prove every near: Point {
+    if is_tiny(planned.hole, near, @limits()) {
+      spans_under(near, place, @limits().min_stitch + @limits().max_nudge)
+    }
+  } by {
+    triangle_inequality(near, planned.hole, place, @limits().min_stitch, @limits().max_nudge)
+  }
+
   if before is none { @needle.enter(place) } else { @needle.stitch(place, planned.by_jump) }
 }
 
-// The thread is cut, and the needle is exactly where the design's is.
-pub spec fn Cleaner.is_parked(self) -> Bool {
-  @machine().holes.size == 0 and (@position is none or @machine().at == @position)
+// All of the design is sewn, the thread is cut, and the needle is exactly where the design's is.
+pub spec fn Cleaner.has_caught_up(self) -> Bool {
+  @machine().holes.size == 0
+    and (@design().at is none or @machine().at == @design().at)
+    and every mark in @design().marks { @machine().has_sewn(mark, @limits()) }
 }
 
 // This holds between moves. It isn't a claim on the type, since the helpers above break it as they
 // go.
-pub spec fn Cleaner.is_ready(self) -> Bool { @is_in_step() and @needle.output.unsent.size == 0 }
+pub spec fn Cleaner.is_ready(self) -> Bool {
+  design = @design()
+  @is_in_step()
+    and @needle.output.unsent.size == 0
+    and @position == design.at
+    and @machine().colors == design.colors
+    and (@run is none or @run?.last == design.marks.last()?.at)
+    and every mark in design.marks { @covers(mark) or @holds(mark) }
+}
+
+spec fn Cleaner.mark(self, at: Point) -> Mark { @needle.output.machine().mark(at) }
+
+// It's been sewn, or it will be once the planned hole is.
+spec fn Cleaner.covers(self, mark: Mark) -> Bool {
+  @needle.output.machine().has_sewn(mark, @limits())
+    or (mark == @mark(mark.at) and @is_tiny_step(mark.at))
+}
+
+spec fn Cleaner.covers_around(self, hole: Point) -> Bool {
+  every near: Point {
+    if is_tiny(hole, near, @limits()) { @covers(@mark(near)) }
+  }
+}
+
+// It's waiting to be merged.
+spec fn Cleaner.holds(self, mark: Mark) -> Bool {
+  mark == @mark(mark.at) and @run is some(run) and run.held.has(mark.at)
+}
+
+spec fn Cleaner.has_taken(self, hole: Point) -> Bool { @covers(@mark(hole)) or @holds(@mark(hole)) }
+
+spec fn Cleaner.loses_none(self, before: Cleaner) -> Bool {
+  every mark: Mark {
+    if before.holds(mark) { @covers(mark) or @holds(mark) }
+  }
+}
 
 // Each stage has got as far as the one before it says.
 spec fn Cleaner.is_in_step(self) -> Bool {
   run = @run else return @planned is none and @needle.hole() is none
   @is_merging()
+    and @has_taken(run.last)
     and @can_sew_planned()
     and @position is some(at)
     and spans_at_most(run.last, at, @limits().max_jump)
@@ -252,5 +315,11 @@ spec fn Planned.can_follow(self, from: Point, limits: Limits) -> Bool {
 
 // What every helper preserves.
 spec fn Cleaner.continues(self, before: Cleaner) -> Bool {
-  @needle.continues(before.needle) and @position == before.position and @can_sew_planned()
+  @builds_on(before) and @position == before.position and @can_sew_planned()
+}
+
+spec fn Cleaner.builds_on(self, before: Cleaner) -> Bool {
+  @needle.continues(before.needle) and every mark: Mark {
+    if before.covers(mark) { @covers(mark) }
+  }
 }

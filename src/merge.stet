@@ -12,9 +12,10 @@ const grid_noise = 1.0
 
 pub type Merger {
   pub readonly shortest: Minimum,
-  pub readonly kept: Point,       // The last hole that was kept.
-  pub readonly last: Point,       // The last hole that was added.
-  held: Set<Point> = Set(),       // The holes that are neither kept nor merged yet, in order.
+  pub readonly kept: Point,  // The last hole that was kept.
+  pub readonly last: Point,  // The last hole that was added.
+  // The holes that are neither kept nor merged yet, in order.
+  pub readonly held: Set<Point> = Set(),
   second_cluster: Point? = none,  // The first held hole that isn't near the first of them all.
 }
   claim every hole in @held { not spans_under(@kept, hole, @shortest) }
@@ -28,10 +29,16 @@ pub fn Merger.new(start: Point, shortest: Minimum) -> Merger {
 pub fn Merger.add(edit self, hole: Point) -> List<Point> {
   claim @last == hole and @kept == (result.last() else old @kept)
   claim @shortest == old @shortest and is_spaced(old @kept, result, @shortest)
+  claim @held.has(hole) or spans_under(@kept, hole, @shortest)
+  claim @accounts_for(old @held, result)
 
   @last = hole
   var settled = List<Point>()
-  while not @held.is_empty() and @is_settled_by(hole) { settled.push(@keep_next()) }
+  while not @held.is_empty() and @is_settled_by(hole) {
+    invariant @accounts_for(old @held, settled)
+
+    settled.push(@keep_next())
+  }
 
   if not @is_near(@kept, hole) {
     @held.add(hole)
@@ -44,11 +51,25 @@ pub fn Merger.add(edit self, hole: Point) -> List<Point> {
 // Returns the rest of the holes to keep. The caller then sews `last`, unless it's been kept.
 pub fn Merger.finish(edit self) -> List<Point> {
   claim @last == old @last and @kept == (result.last() else old @kept)
-  claim is_spaced(old @kept, result, old @shortest)
+  claim @shortest == old @shortest and is_spaced(old @kept, result, @shortest)
+  claim every hole in @held { spans_under(@last, hole, @shortest) }
+  claim @accounts_for(old @held, result)
 
   var settled = List<Point>()
-  while not @held.is_empty() and not @merges_into_end() { settled.push(@keep_next()) }
+  while not @held.is_empty() and not @merges_into_end() {
+    invariant @accounts_for(old @held, settled)
+
+    settled.push(@keep_next())
+  }
+
   settled
+}
+
+// Each of these holes is still held, or has merged into one that's settled.
+pub spec fn Merger.accounts_for(self, holes: Set<Point>, settled: [Point]) -> Bool {
+  every hole in holes {
+    @held.has(hole) or any kept in settled { spans_under(kept, hole, @shortest) }
+  }
 }
 
 fn Merger.is_near(self, a: Point, b: Point) -> Bool { a.is_closer_than(@shortest, b) }
@@ -73,6 +94,7 @@ fn Merger.keep_next(edit self) -> Point {
   require not @held.is_empty()
   claim @shortest == old @shortest and @last == old @last
   claim @kept == result and (old @held).has(result)
+  claim every hole in old @held { @held.has(hole) or spans_under(result, hole, @shortest) }
 
   kept = if @held.size == 1 { @held.key_at(0) } else { @choose() }
   shortest = @shortest

@@ -47,12 +47,17 @@ pub spec fn Needle.continues(self, before: Needle) -> Bool {
   @output.limits == before.output.limits
     and @output.sent == before.output.sent
     and @output.machine().colors == before.output.machine().colors
+    and before.output.machine().marks.is_prefix_of(@output.machine().marks)
+}
+
+pub spec fn Needle.has_pierced(self, at: Point) -> Bool {
+  @output.machine().marks.has(@output.machine().mark(at))
 }
 
 // Makes the first hole of a thread.
 pub fn Needle.enter(edit self, at: Point) {
   proved require @hole() is none
-  claim @continues(old self) and @hole() == at and @can_go_on()
+  claim @continues(old self) and @hole() == at and @has_pierced(at) and @can_go_on()
 
   @jump(at)
   @output.add(:stitch(at))
@@ -64,7 +69,7 @@ pub fn Needle.stitch(edit self, to: Point, by_jump: Bool) {
   proved require @hole() is some(hole) and spans_at_most(hole, to, @limits().reach(by_jump))
   spec is_full = old (@hole() is some(hole) and not is_tiny(hole, to, @limits()))
   proved require @hole() != to and if by_jump { is_full } else { @can_go_on() }
-  claim @continues(old self) and @hole() == to and @can_go_on() == is_full
+  claim @continues(old self) and @hole() == to and @has_pierced(to) and @can_go_on() == is_full
 
   from = @hole() else panic("a stitch needs a hole to start from")
 

@@ -29,7 +29,13 @@ pub fn Output.add_lock(edit self, anchor: Point, guide: Point) {
   proved require @machine().at == anchor and @machine().holes.last() == anchor
   spec before = old @machine()
   claim @limits == old @limits and @sent == old @sent
-  claim @machine() == Machine { ..before, holes: before.holes + lock(anchor, guide, @limits) }
+  claim @machine() == Machine {
+    ..before,
+    holes: before.holes + lock(anchor, guide, @limits),
+    marks: @machine().marks,
+  }
+
+  claim before.marks.is_prefix_of(@machine().marks)
   claim has_lock(@machine().holes, before.holes.size - 1, @machine().holes.size - 1, @limits)
 
   holes = lock(anchor, guide, @limits)
@@ -38,7 +44,10 @@ pub fn Output.add_lock(edit self, anchor: Point, guide: Point) {
       ..before,
       at: if done == 0 { anchor } else { holes[done - 1] },
       holes: before.holes + holes[..done],
+      marks: @machine().marks,
     }
+
+    invariant before.marks.is_prefix_of(@machine().marks)
 
     @add(:stitch(hole))
   }

@@ -3,27 +3,73 @@ import ./grid { Point, spans_at_most, spans_under }
 import ./limits { Limits }
 import ./moves { Move }
 
+// A hole in the cloth. Its layer is the number of color changes before it.
+pub spec data Mark { at: Point, layer: Int }
+
+// What a design asks for.
+pub spec data Design {
+  at: Point?,
+  marks: List<Mark>,  // Both ends of every stitch.
+  colors: List<Text>,
+}
+
+pub spec fn read_design(stream: [Move]) -> Design {
+  last = stream.last() else return Design { at: none, marks: [], colors: [] }
+  read_design(stream[..stream.size - 1]).after(last)
+}
+
+pub spec fn Design.after(self, move: Move) -> Design {
+  layer = @colors.size
+  match move {
+    :stitch(to) => Design {
+      ..self,
+      at: to,
+      marks: @marks + [Mark { at: @at else to, layer }, Mark { at: to, layer }],
+    }
+    :jump(to) => Design { ..self, at: to }
+    :color(name) => Design { ..self, colors: @colors + [name] }
+    :cut => self
+  }
+}
+
 pub spec data Machine {
   at: Point?,
   holes: List<Point>,   // Those made since the last cut.
   run_ends: List<Int>,  // The positions in `holes` of those that a jump came after.
+  marks: List<Mark>,    // Every hole so far.
   colors: List<Text>,
   is_safe: Bool,  // Every move so far was allowed.
 }
 
 pub spec fn replay(stream: [Move], limits: Limits) -> Machine {
   last = stream.last()
-    else return Machine { at: none, holes: [], run_ends: [], colors: [], is_safe: true }
+    else return Machine { at: none, holes: [], run_ends: [], marks: [], colors: [], is_safe: true }
   replay(stream[..stream.size - 1], limits).after(last, limits)
 }
 
 pub spec fn Machine.after(self, move: Move, limits: Limits) -> Machine {
   is_safe = @is_safe and @allows(move, limits)
   match move {
-    :stitch(to) => Machine { ..self, is_safe, at: to, holes: @holes + [to] }
+    :stitch(to) => Machine {
+      ..self,
+      is_safe,
+      at: to,
+      holes: @holes + [to],
+      marks: @marks + [@mark(to)],
+    }
     :jump(to) => Machine { ..self, is_safe, at: to, run_ends: @run_ends + [@holes.size - 1] }
     :color(name) => Machine { ..self, is_safe, colors: @colors + [name] }
     :cut => Machine { ..self, is_safe, holes: [], run_ends: [] }
+  }
+}
+
+pub spec fn Machine.mark(self, at: Point) -> Mark { Mark { at, layer: @colors.size } }
+
+// There's a hole of the right color that's no further off than merging and easing can take it.
+pub spec fn Machine.has_sewn(self, wanted: Mark, limits: Limits) -> Bool {
+  any mark in @marks {
+    mark.layer == wanted.layer
+      and spans_under(wanted.at, mark.at, limits.min_stitch + limits.max_nudge)
   }
 }
 
