@@ -12,6 +12,7 @@ pub type Output {
   pub readonly sent: ProofOnly<List<Move>> = proof_only([]),
   pub readonly unsent: List<Move> = [],
 }
+  claim @recent.are_latest_of(replay(@sent + @unsent, @limits).marks)
 
 pub fn Output.new(limits: Limits) -> Output { Output { limits } }
 
