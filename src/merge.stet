@@ -32,12 +32,19 @@ pub fn Merger.add(edit self, hole: Point) -> List<Point> {
   claim @held.has(hole) or spans_under(@kept, hole, @shortest)
   claim @accounts_for(old @held, result)
 
-  @last = hole
+  previous = replace(edit @last, hole)
+  is_full_stitch = not @is_near(previous, hole)
   var settled = List<Point>()
-  while not @held.is_empty() and @is_settled_by(hole) {
+  while not @held.is_empty() and @is_settled_by(hole, is_full_stitch) {
     invariant @accounts_for(old @held, settled)
 
     settled.push(@keep_next())
+  }
+
+  // A full stitch has to start near its own start, even if that merged into an earlier hole.
+  if is_full_stitch and @held.is_empty() and not @is_near(@kept, previous) {
+    @kept = previous
+    settled.push(previous)
   }
 
   if not @is_near(@kept, hole) {
@@ -75,15 +82,15 @@ pub spec fn Merger.accounts_for(self, holes: Set<Point>, settled: [Point]) -> Bo
 fn Merger.is_near(self, a: Point, b: Point) -> Bool { a.is_closer_than(@shortest, b) }
 
 // Whether the needle has gone far enough past the first held cluster to judge it.
-fn Merger.is_settled_by(self, hole: Point) -> Bool {
+fn Merger.is_settled_by(self, hole: Point, is_full_stitch: Bool) -> Bool {
   require not @held.is_empty()
 
   if @second_cluster is some(start) { return not @is_near(start, hole) }
   if @is_near(@held.key_at(0), hole) { return false }
 
-  // A lone hole leaves no choice. And a needle that's come back to the kept hole has turned
-  // around, so this hole may be a corner and mustn't merge into that one.
-  @held.size == 1 or @is_near(@kept, hole)
+  // A needle that's come back to the kept hole has turned around, so this hole may be a corner and
+  // mustn't merge into that one.
+  is_full_stitch or @is_near(@kept, hole)
 }
 
 fn Merger.merges_into_end(self) -> Bool {
@@ -106,8 +113,7 @@ fn Merger.keep_next(edit self) -> Point {
   kept
 }
 
-// Narrows the held holes down to the next one to keep. That's never one that a corner further on
-// would merge into.
+// Narrows the held holes down to the next one to keep. All of those before it are near it.
 fn Merger.choose(self) -> Point {
   require not @held.is_empty()
   claim @held.has(result)
@@ -123,9 +129,10 @@ fn Merger.choose(self) -> Point {
       after = holes[at + count]
       holes.truncate(at + count)
     } else {
-      holes = holes[..at].filter(hole => not @is_near(corner, hole))
-      if holes.is_empty() { return corner }
+      // A hole that's too far back to merge into the corner has to be settled first.
+      earlier = holes[..at].find_last_where(hole => not @is_near(corner, hole)) else return corner
       after = corner
+      holes.truncate(earlier + 1)
     }
   }
 }

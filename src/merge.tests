@@ -136,6 +136,16 @@ test "a cluster that's wider than the minimum keeps a hole on each side" {
   expect merged(run) == points([(0, 0), (20, 3), (20, -3), (40, 20)])
 }
 
+test "a long stitch leaves a wide knot on the same side as the design's does" {
+  run = points([(0, 0), (57, 54), (60, 55), (60, 56), (58, 51), (57, 55), (58, 59), (9, 71)])
+  expect merged(run) == points([(0, 0), (60, 56), (58, 51), (57, 55), (58, 59), (9, 71)])
+}
+
+test "a long stitch enters a wide knot on the same side as the design's does" {
+  run = points([(-4, -4), (24, -16), (24, -14), (24, -13), (24, -11), (26, -15), (14, -26)])
+  expect merged(run, 3) == points([(-4, -4), (24, -16), (24, -11), (26, -15), (14, -26)])
+}
+
 test "a needle that dithers for a long time doesn't fill the memory" {
   var merger = Merger(Point(0, 0), 4)
   for i in 0..10_000 { expect merger.add(Point(20 + i % 3, i % 2)).is_empty() }
