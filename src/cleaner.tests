@@ -227,16 +227,129 @@ fn sewn_lines(stream: [Move]) -> List<(Point, Point)> {
   lines
 }
 
-fn is_near_a_line(hole: Point, lines: [(Point, Point)], reach: Int) -> Bool {
-  lines.any(((from, to)) => hole.squared_distance_to_stitch(from, to) <= F64(reach * reach))
+fn distance_to_line(hole: Point, from: Point, to: Point) -> F64 {
+  if from == to { return distance(hole, from) }
+
+  (x, y) = (F64(hole.x - from.x), F64(hole.y - from.y))
+  (width, height) = (F64(to.x - from.x), F64(to.y - from.y))
+  part = ((x * width + y * height) / (width * width + height * height)).clamp(0.0, 1.0)
+  ((x - part * width).powi(2) + (y - part * height).powi(2)).sqrt()
 }
 
-test "any design keeps its shape: nothing is left out, and nothing strays" (steps: List<Step>) {
+fn distance_to_lines(hole: Point, lines: [(Point, Point)]) -> F64 {
+  distances = lines.map(((from, to)) => distance_to_line(hole, from, to))
+  distances.min_by(length => length) else F64.infinity()
+}
+
+test "with the default options, not even a lock strays far from the design" (steps: List<Step>) {
   design = design_of(steps)
   (wanted, sewn) = (sewn_lines(design), sewn_lines(clean(design, defaults)))
 
-  // A cluster is under two minimum stitches across, and the hole that's kept may be eased.
-  reach = 2 * defaults.min_stitch + defaults.max_nudge
-  for (_, hole) in wanted { expect is_near_a_line(hole, sewn, reach) }
-  for (_, hole) in sewn { expect is_near_a_line(hole, wanted, reach) }
+  // A lock that has no stitch to follow goes sideways, from a hole that may be eased.
+  reach = F64(defaults.lock_stitch + 1 + defaults.max_nudge)
+  for (_, hole) in sewn { expect distance_to_lines(hole, wanted) <= reach }
+}
+
+// A hole of the output. The locks' holes are only listed beside the one that they secure.
+data Hole {
+  at: Point,
+  position: Int,        // Among all of the output's holes.
+  from: Point? = none,  // The hole before it on the same thread.
+  by_jump: Bool = false,
+  opening_lock: List<Point> = [],
+  closing_lock: List<Point> = [],
+}
+
+fn holes_of(output: [Move], limits: Limits) -> List<Hole> {
+  var holes = List<Hole>(), thread = List<Hole>(), position = 0
+  for i, move in output {
+    if move is :stitch(at) {
+      thread.push(Hole {
+        at,
+        position,
+        from: thread.last()?.at,
+        by_jump: output[i - 1] is :jump(_),
+      })
+
+      position += 1
+    }
+
+    if move is :cut {
+      places = thread.map(hole => hole.at)
+      start = 1 + check_lock(places, limits)
+      end = places.size - check_lock(places.reversed(), limits)
+      holes.push(Hole { ..thread[0], opening_lock: places[1..start] })
+      holes.extend(thread[start..end])
+      holes[holes.size - 1].closing_lock = places[end..]
+      thread.clear()
+    }
+  }
+
+  holes
+}
+
+// The two ends of the stitch that makes this hole, which are the same if a jump leads to it.
+fn Hole.line(self) -> (Point, Point) {
+  (if @by_jump { @at } else { @from else @at }, @at)
+}
+
+// Rounding to the grid moves a hole by up to half a unit each way.
+const rounding = 0.71
+
+test "any design keeps its shape: nothing is left out, and nothing strays" (
+  steps: List<Step>,
+  choices: Choices,
+) {
+  design = design_of(steps)
+  limits = each(defaults, choices.limits(), Limits { ..choices.limits(), max_nudge: 0 })
+  holes = holes_of(clean(design, limits), limits)
+  (wanted, sewn) = (sewn_lines(design), holes.map(hole => hole.line()))
+  reach = F64(limits.min_stitch + limits.max_nudge)
+  for (from, to) in wanted {
+    for end in [from, to] { expect holes.any(hole => distance(hole.at, end) < reach) }
+
+    middle = Point((from.x + to.x) / 2, (from.y + to.y) / 2)
+    expect distance_to_lines(middle, sewn) < reach + 2.0 * rounding
+  }
+
+  for hole in holes { expect distance_to_lines(hole.at, wanted) < reach + rounding }
+}
+
+test "with nothing tiny and no easing, each stitch is sewn in order, on its own line" (
+  offsets: List<Offset>,
+  choices: Choices,
+) {
+  limits = Limits { ..each(defaults, choices.limits()), max_nudge: 0 }
+  origin = Point(0, 0)
+  full = offsets.filter(offset => distance(origin, moved(origin, offset)) >= F64(limits.min_stitch))
+  design = design_of([:stitches(full)])
+  holes = holes_of(clean(design, limits), limits)
+  var next = 0
+  for (from, to) in sewn_lines(design) {
+    while holes[next].at != to {
+      expect distance(from, to) > F64(limits.max_stitch)
+      expect distance_to_line(holes[next].at, from, to) < rounding
+      next += 1
+    }
+
+    next += 1
+  }
+
+  expect next == holes.size and holes.count(hole => hole.by_jump) <= 1
+}
+
+test "a lock lies on the stitch beside it, unless that's tiny or a jump" (
+  steps: List<Step>,
+  choices: Choices,
+) {
+  limits = each(defaults, choices.limits())
+  holes = holes_of(clean(design_of(steps), limits), limits)
+  for i, hole in holes {
+    (from, to) = hole.line()
+    if distance(from, to) < F64(limits.min_stitch) { continue }
+
+    for place in holes[i - 1].opening_lock + hole.closing_lock {
+      expect distance_to_line(place, from, to) < rounding
+    }
+  }
 }
