@@ -39,6 +39,7 @@
 - A design's own locks aren't recognized. Tiny ones are merged away, and larger ones stay beside the
   new ones, so a design should be cleaned only once.
 - Crowding counts the last 128 holes, across cuts and colors. Locks count, but aren't moved.
+  A thread's second hole is placed before its first lock, so it doesn't count that lock.
 - A crowded hole, even a corner or the end of a run, goes to the nearest free place, or else the least
   crowded. It stays if no place is better, or if moving it would make a stitch too long or tiny.
 - If the first or last hole of a thread is moved, a small jump makes up the difference.

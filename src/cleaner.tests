@@ -353,3 +353,82 @@ test "a lock lies on the stitch beside it, unless that's tiny or a jump" (
     }
   }
 }
+
+test "only the end of a run is tiny, or a lock that has no room" (
+  steps: List<Step>,
+  choices: Choices,
+) {
+  limits = each(defaults, choices.limits())
+  shortest = F64(limits.min_stitch)
+  holes = holes_of(clean(design_of(steps), limits), limits)
+  for i, hole in holes {
+    ends_run = not hole.by_jump and (not hole.closing_lock.is_empty() or holes[i + 1].by_jump)
+    if hole.from is some(from) {
+      expect distance(from, hole.at) >= if ends_run { 1.0 } else { shortest }
+    }
+
+    if limits.lock_stitch < limits.min_stitch + 2 { continue }
+
+    var from = hole.at
+    for to in hole.opening_lock + hole.closing_lock {
+      expect distance(from, to) >= shortest
+      from = to
+    }
+  }
+}
+
+// Whether the stitch or the jump that leads to this hole may be this long.
+fn Hole.can_span(self, length: F64, limits: Limits) -> Bool {
+  longest = if @by_jump { limits.max_jump } else { limits.max_stitch }
+  F64(limits.min_stitch) <= length <= F64(longest)
+}
+
+// Less crowding is better, and then a smaller move.
+fn cost(place: Point, planned: Point, earlier: [Point], limits: Limits) -> (Int, F64) {
+  count = earlier.last_items(128).count(hole => distance(hole, place) <= F64(limits.crowd_radius))
+  (max(count + 1, limits.crowd_holes), distance(place, planned))
+}
+
+fn check_easing(design: [Move], limits: Limits) {
+  output = clean(design, limits)
+  cloth = output.filter(move => move is :stitch(_)).filter_map(destination)
+  holes = holes_of(output, limits)
+  plan = holes_of(clean(design, Limits { ..limits, max_nudge: 0 }), limits)
+  expect holes.size == plan.size
+
+  for i, hole in holes {
+    // A thread's first lock depends on its second hole, so that hole can't count it.
+    unseen = if hole.from is none { 0 } else { holes[i - 1].opening_lock.size }
+    (planned, earlier) = (plan[i].at, cloth[..hole.position - unseen])
+    chosen = cost(hole.at, planned, earlier, limits)
+    expect chosen <= cost(planned, planned, earlier, limits) and chosen.1 <= F64(limits.max_nudge)
+    if chosen == (limits.crowd_holes, 0.0) { continue }
+
+    for x in planned.x - limits.max_nudge..=planned.x + limits.max_nudge {
+      for y in planned.y - limits.max_nudge..=planned.y + limits.max_nudge {
+        place = Point(x, y)
+        if distance(place, planned) > F64(limits.max_nudge) { continue }
+        if hole.from is some(from) and not hole.can_span(distance(from, place), limits) { continue }
+        if hole.closing_lock.is_empty()
+            and not plan[i + 1].can_span(distance(place, plan[i + 1].at), limits) {
+          continue
+        }
+
+        expect chosen <= cost(place, planned, earlier, limits)
+      }
+    }
+  }
+}
+
+test "each hole of any design goes to the nearest of its least crowded places" (
+  steps: List<Step>,
+  choices: Choices,
+) {
+  check_easing(design_of(steps), each(defaults, choices.limits()))
+}
+
+test "a satin column is eased, with more holes than are remembered" {
+  design = List.filled_by(400, i => Move.stitch(Point(i % 2 * 12, (i % 140 - 70).abs() / 4)))
+  check_easing(design, defaults)
+  expect clean(design, defaults) != clean(design, Limits { ..defaults, max_nudge: 0 })
+}

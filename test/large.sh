@@ -3,20 +3,31 @@
 set -eu
 
 # Checks the printed stream in the file out: no stitch is over $1, and every thread is cut and
-# has a lock at each end, which comes back to its first hole.
+# has a lock at each end, which comes back to its first hole. A stitch under $2 has to be the last
+# of its run, so it's followed by a jump, or by a lock and a cut.
 check_output() {
-  awk -v longest="$1" '
+  awk -v longest="$1" -v shortest="$2" '
     function fail(why) { print "line " NR ": " why; exit 1 }
     $1 == "stitch" {
       if (n > 0 && ($2 - x) ^ 2 + ($3 - y) ^ 2 > longest ^ 2) fail("the stitch is too long")
+      if (tiny && n - tiny == 4) fail("a tiny stitch came before the end of its run")
+      if (n > 0 && ($2 - x) ^ 2 + ($3 - y) ^ 2 < shortest ^ 2) {
+        if (tiny) fail("a second stitch is tiny")
+        tiny = n + 1
+      }
       x = $2; y = $3; n++
       if (n <= 5) first[n] = $0
       last[n % 5] = $0
     }
+    $1 == "jump" {
+      if (tiny && tiny != n) fail("a tiny stitch came before the end of its run")
+      tiny = 0
+    }
     $1 == "cut" {
       if (n < 5 || (first[1] != first[3] && first[1] != first[5])) fail("no lock at the start")
       if (last[n % 5] != last[(n - 2) % 5] && last[n % 5] != last[(n - 4) % 5]) fail("no lock")
-      n = 0
+      if (tiny && (tiny == n || last[tiny % 5] != last[n % 5])) fail("the lock is tiny")
+      n = tiny = 0
     }
     END { if ($1 != "cut" && n > 0) fail("the thread is left uncut") }
   ' out
@@ -33,11 +44,11 @@ awk 'BEGIN {
   print "jump 900 900"
 }' > design
 "$PROGRAM" design > out
-check_output 70
+check_output 70 4
 [ "$(grep color out)" = "$(grep color design)" ]
 [ "$(tail -n 1 out)" = "jump 900 900" ]
 
 printf 'stitch -1000000 -1000000\nstitch 1000000 1000000\n' > design
 "$PROGRAM" design --min-stitch 1 --max-stitch 4 --lock-stitch 2 > out
-check_output 4
+check_output 4 1
 grep -qx 'stitch 1000000 1000000' out
