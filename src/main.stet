@@ -42,14 +42,27 @@ fn Options.limits(self) -> Limits {
   }
 }
 
+spec fn listing(stream: [Move]) -> [u8] { stream.flat_map(move => "{move.line()}\n".bytes) }
+
 fn print(settled: [Move]) {
+  claim io.printed() == listing(settled)
+
   for move in settled { Console.print(move.line()) }
 }
 
-fn run(options: Options) {
-  var input = io.reader_or_stdin(options.file?.path())
-  var cleaner = Cleaner(options.limits()), number = 0
+fn run(file: cli.File?, edit cleaner: Cleaner) {
+  proved require cleaner.is_ready() and cleaner.returned().size == 0
+  claim if succeeds {
+    io.printed() == listing(cleaner.returned())
+      and cleaner.machine().is_safe
+      and cleaner.machine().colors == cleaner.design().colors
+      and cleaner.has_caught_up()
+  }
+
+  var input = io.reader_or_stdin(file?.path()), number = 0
   while input.read_line() is some(line) {
+    invariant cleaner.is_ready() and io.printed() == listing(cleaner.returned())
+
     number += 1
     parsed = moves.parse(line) catch problem { fail BadLine { number, problem } }
     if parsed is some(move) { print(cleaner.add(move)) }
@@ -60,7 +73,8 @@ fn run(options: Options) {
 
 fn main() -> u8 {
   options = cli.read<Options>("restitch") catch e { return cli.report(e) }
-  run(options) catch e {
+  var cleaner = Cleaner(options.limits())
+  run(options.file, edit cleaner) catch e {
     return match e {
       BadLine(bad) => io.report(1, "restitch: line {bad.number}: {bad.problem.message}")
       io.Error(reason) => io.report(2, "restitch: {reason}")
