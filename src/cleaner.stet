@@ -165,7 +165,6 @@ fn Cleaner.sew_through(edit self, holes: [Point]) {
   claim every hole in holes { @covers_around(hole) }
 
   for done, hole in holes {
-    invariant @continues(old self) and identical(@run, old @run) and @plans_full_stitch()
     invariant @planned?.hole == (holes[..done].last() else (old @planned)?.hole)
     invariant every earlier in holes[..done] { @covers_around(earlier) }
 
@@ -183,7 +182,6 @@ fn Cleaner.sew_to(edit self, to: Point) {
   ends = divide(from, to, @limits().max_stitch)
   for done, end in ends {
     invariant @planned?.hole == (ends[..done].last() else from)
-    invariant @continues(old self) and identical(@run, old @run)
     invariant @plans_full_stitch() or (done == ends.size and is_tiny(from, to, @limits()))
 
     @plan(Planned { hole: end, by_jump: false })

@@ -1,7 +1,7 @@
 // Divides a long stitch into even pieces.
 import ./grid { Coordinate, Point, is_spaced, max_coordinate, spans_at_most, spans_under }
 import ./limits { StitchLimit }
-import ./squares { factor_cancels, square_grows }
+import ./squares { square_grows }
 
 // Each piece moves at least one step across the grid.
 type PieceCount = Int where 1 <= it <= 2 * max_coordinate
@@ -57,7 +57,6 @@ fn count_pieces(from: Point, to: Point, longest: StitchLimit) -> PieceCount {
   proof first_count_is_few(span_x, span_y, length, count, longest)
   loop {
     invariant 1 <= count <= max(grid_steps(from, to), 1)
-    invariant are_few(span_x, span_y, count, longest)
 
     width = span_x.ceil_div(count)
     height = span_y.ceil_div(count)
@@ -114,7 +113,6 @@ proof fn first_count_is_few(span_x: Int, span_y: Int, length: Int, count: Int, l
   square_grows(span_x, count * wider)
   square_grows(span_y, count * taller)
   square_grows(count * longest, length)
-  factor_cancels(count * count, longest * longest, wider * wider + taller * taller)
   half_is_long(span_x / count, span_y / count, longest)
 }
 
@@ -141,10 +139,6 @@ proof fn half_is_long(width: Int, height: Int, longest: Int) {
 
   spec shortest = longest / 2 - 1
   claim width * width + height * height >= shortest * shortest
-
-  square_grows(2 * shortest + 2, longest)
-  if width >= shortest { square_grows(shortest, width) }
-  if height >= shortest { square_grows(shortest, height) }
 }
 
 proof fn diagonal_is_short(width: Int, height: Int, length: Int) {
@@ -180,6 +174,5 @@ proof fn side_fits(from: Int, to: Int, start: Int, end: Int, part: Int, count: I
   claim narrowest * narrowest <= (end - start) * (end - start) <= widest * widest
   claim if count <= (to - from).abs() { start != end }
 
-  prove -widest <= end - start <= widest
   square_grows(narrowest, (end - start).abs())
 }

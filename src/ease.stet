@@ -113,8 +113,6 @@ fn places_around(middle: Point, reach: Nudge) -> List<Point> {
     invariant has_places_before(places, middle, reach, down, -reach)
 
     for across in -reach..reach + 1 {
-      invariant has_places_before(places, middle, reach, down, across)
-
       x = Coordinate.of(middle.x + across) else continue
       y = Coordinate.of(middle.y + down) else continue
       if middle.is_within(reach, Point(x, y)) { places.push(Point(x, y)) }

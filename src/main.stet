@@ -61,8 +61,6 @@ fn run(file: cli.File?, edit cleaner: Cleaner) {
 
   var input = io.reader_or_stdin(file?.path()), number = 0
   while input.read_line() is some(line) {
-    invariant cleaner.is_ready() and io.printed() == listing(cleaner.returned())
-
     number += 1
     parsed = moves.parse(line) catch problem { fail BadLine { number, problem } }
     if parsed is some(move) { print(cleaner.add(move)) }

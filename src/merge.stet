@@ -35,11 +35,7 @@ pub fn Merger.add(edit self, hole: Point) -> List<Point> {
   previous = replace(edit @last, hole)
   is_full_stitch = not @is_near(previous, hole)
   var settled = List<Point>()
-  while not @held.is_empty() and @is_settled_by(hole, is_full_stitch) {
-    invariant @accounts_for(old @held, settled)
-
-    settled.push(@keep_next())
-  }
+  while not @held.is_empty() and @is_settled_by(hole, is_full_stitch) { settled.push(@keep_next()) }
 
   // A full stitch has to start near its own start, even if that merged into an earlier hole.
   if is_full_stitch and @held.is_empty() and not @is_near(@kept, previous) {

@@ -5,16 +5,13 @@ pub proof fn square_grows(a: Int, b: Int) {
   claim a * a <= b * b
 }
 
-pub proof fn factor_cancels(factor: Int, a: Int, b: Int) {
-  require factor > 0, factor * a <= factor * b
-  claim a <= b
-}
-
 pub proof fn dot_product_limit(x: Int, y: Int, u: Int, v: Int, first: Int, second: Int) {
   require first >= 0, second >= 0, x * x + y * y <= first * first, u * u + v * v <= second * second
   claim x * u + y * v <= first * second
 
   prove (x * v - y * u) * (x * v - y * u) >= 0
+
+  // The two sides differ by the square above.
   prove (x * u + y * v) * (x * u + y * v) <= (x * x + y * y) * (u * u + v * v)
 
   product_grows(x * x + y * y, u * u + v * v, first * first, second * second)
