@@ -432,3 +432,8 @@ test "a satin column is eased, with more holes than are remembered" {
   check_easing(design, defaults)
   expect clean(design, defaults) != clean(design, Limits { ..defaults, max_nudge: 0 })
 }
+
+test "both ends of a short jump are eased" {
+  dash = [Move.jump(Point(0, 0)), Move.stitch(Point(28, 0))]
+  check_easing(List.filled_by(40, i => dash[i % 2]), defaults)
+}
