@@ -14,13 +14,14 @@ pub spec fn suits(neighbor: Link?, place: Point, limits: Limits) -> Bool {
 }
 
 // The cloth keeps its holes, so these span cuts and colors, and include the locks' holes.
-pub type RecentHoles { pub readonly holes: Deque<Point> }
+// Counting over a List is so much faster than over a Deque that it pays to shift the List.
+pub type RecentHoles { pub readonly holes: List<Point> }
 
-pub fn RecentHoles.new() -> RecentHoles { RecentHoles { holes: Deque() } }
+pub fn RecentHoles.new() -> RecentHoles { RecentHoles { holes: [] } }
 
 pub fn RecentHoles.add(edit self, hole: Point) {
-  if @holes.size == remembered_holes { @holes.pop_front() }
-  @holes.push_back(hole)
+  if @holes.size == remembered_holes { @holes.remove(0) }
+  @holes.push(hole)
 }
 
 // These are the latest of all the holes that were made.

@@ -103,10 +103,16 @@ fn Merger.keep_next(edit self) -> Point {
   shortest = @shortest
   @held.retain(hole => not kept.is_closer_than(shortest, hole))
   @kept = kept
-
-  rest = @held.keys()
-  @second_cluster = rest.first_where(hole => not @is_near(rest[0], hole))
+  @second_cluster = @find_second_cluster()
   kept
+}
+
+fn Merger.find_second_cluster(self) -> Point? {
+  for hole in @held {
+    if not @is_near(@held.key_at(0), hole) { return hole }
+  }
+
+  none
 }
 
 // Narrows the held holes down to the next one to keep. All of those before it are near it.
