@@ -77,6 +77,12 @@ pub fn Needle.stitch(edit self, to: Point, by_jump: Bool) {
   (ahead, behind) = if by_jump { (from, to) } else { (to, from) }
   if @thread is :entered(_) { @output.add_lock(from, ahead) }
   if by_jump { @output.add(:jump(to)) }
+
+  // Without this step, the proof takes a long search.
+  prove @output.machine().is_safe and @output.machine().allows(:stitch(to), @output.limits) by {
+    cases by_jump
+  }
+
   @output.add(:stitch(to))
 
   // A tiny stitch has no room for a lock, so that would go along the stitch before it.
