@@ -313,6 +313,10 @@ test "any design keeps its shape: nothing is left out, and nothing strays" (
   }
 
   for hole in holes { expect distance_to_lines(hole.at, wanted) < reach + rounding }
+
+  // The sewing only breaks off where the design's does.
+  expect holes.count(hole => hole.by_jump)
+    <= design.split_where(move => move is not :stitch(_)).filter(run => not run.is_empty()).size
 }
 
 test "with nothing tiny and no easing, each stitch is sewn in order, on its own line" (
