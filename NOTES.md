@@ -8,6 +8,8 @@
 - **Which wins when a tiny stitch joins two corners?** Here the merging does, since such stitches
   break needles. A corner closer than `--min-stitch` to another, or to the start of a run, merges
   with it. Lower that option for very fine lettering.
+- **May a lock be tiny?** SPEC.md only calls it small. Here it isn't, unless the options leave no
+  room (rule 7). They aren't refused then, so raise `--lock-stitch` along with `--min-stitch`.
 
 ## Rules that must always hold
 1. No sewn stitch is longer than the maximum.
@@ -25,6 +27,7 @@
 - A run is the sewing between jumps or cuts. It starts with a hole where the jump landed, or where
   the last thread was cut.
 - If a design's first move is a stitch, sewing starts there, and not at 0 0.
+- A knot of tiny stitches becomes one hole, or a few if it reaches `--min-stitch` from that hole.
 - Where rounding blurs a corner's tip, the hole beside it may be kept instead. That happens at blunt
   corners, with stitches of under a unit, and with a `--min-stitch` of 2. A corner whose side is
   under one and a half times `--min-stitch` may merge into a hole near it.

@@ -50,20 +50,40 @@ write. After any of those, the output is incomplete and shouldn't be sewn.
 
 ## What's proved
 
-These hold for every design and all options. src/rules.stet says exactly what they mean.
+These hold for the printed moves of every run that succeeds, for every design and all options.
+src/rules.stet says exactly what they mean.
 
 - No stitch is longer than the maximum, including locks and the thread of an uncut jump.
+- No stitch or uncut jump is shorter than `--min-stitch`, with two exceptions: the last stitch before
+  a jump or before a thread's closing lock, and locks if `--lock-stitch` is under `--min-stitch`
+  plus 2. A thread never pierces the same hole twice in a row.
+- Both ends of every stitch of the design get a hole, in their own color, that's closer than
+  `--min-stitch` plus `--max-nudge`.
 - Every thread starts with a lock, and ends with a lock and a cut. A lock is two or four small
   stitches that come back to their first hole.
 - The thread is cut before every color change, and before any jump that would take it further than
-  `--max-jump` from its last hole.
+  `--max-jump` from its last hole. Every long jump of the design leaves the thread cut.
 - The colors come out in the same order, with none lost or added.
-- At every color change, and at the end, the needle is exactly where the design's is.
-- Dividing a stitch puts each hole within half a unit, in X and in Y, of its exact place. Easing then
-  moves a hole by no more than `--max-nudge`.
+- At every color change, cut and long jump of the design, and at its end, the needle is exactly where
+  the design's is.
+
+These are proved of one stage. That the stages pass each other the right holes is only tested.
+
+- Dividing a stitch puts each hole within half a unit, in X and in Y, of its exact place.
+- Easing moves a hole by no more than `--max-nudge`, and only to a less crowded place. No place in
+  reach is less crowded still, unless it would make a stitch too long or tiny. The holes that it
+  counts are the last 128 that were made. A spot can still end up crowded, since there may be no free
+  place, and locks aren't moved.
 
 ## What's only tested
 
-- That tiny stitches are merged, corners are kept and crowded spots are eased.
-- That all of the design gets sewn, and that the sewing stays close to its lines.
-- Reading the options and the text, and printing the moves. The proofs cover the moves in between.
+- That corners are kept. With `--min-stitch` at 3, 4 and 7, merging keeps the exact tip of right and
+  sharper angles at every degree of slope. Where rounding blurs a tip (see NOTES.md), it keeps that
+  or the hole beside it. Easing may then move a crowded corner.
+- That the right holes are joined. On generated designs and options, the sewing apart from its locks
+  keeps within `--min-stitch` plus `--max-nudge` of the design's lines, give or take rounding, and
+  has no more breaks than the design. With nothing to merge or ease, it's on those lines and in order.
+- That a lock lies on the stitch beside it.
+- That a crowded hole goes to the nearest of its best places.
+- Reading the options and the text, passing each move on to be cleaned, and how a move is spelled in
+  the output.
