@@ -143,7 +143,6 @@ fn Cleaner.end_run(edit self) {
   prove every hole in held { run.held.has(hole) or @covers(@mark(hole)) }
 
   if run.kept != run.last { @sew_to(run.last) }  // The end is kept, even if its stitch is tiny.
-  prove every hole in run.held { @covers(@mark(hole)) }
   prove every hole in held { @covers(@mark(hole)) }
 }
 

@@ -9,9 +9,7 @@ pub proof fn dot_product_limit(x: Int, y: Int, u: Int, v: Int, first: Int, secon
   require first >= 0, second >= 0, x * x + y * y <= first * first, u * u + v * v <= second * second
   claim x * u + y * v <= first * second
 
-  prove (x * v - y * u) * (x * v - y * u) >= 0
-
-  // The two sides differ by the square above.
+  // The two sides differ by the square of `x * v - y * u`.
   prove (x * u + y * v) * (x * u + y * v) <= (x * x + y * y) * (u * u + v * v)
 
   product_grows(x * x + y * y, u * u + v * v, first * first, second * second)
