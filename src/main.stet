@@ -54,6 +54,7 @@ fn run(file: cli.File?, edit cleaner: Cleaner) {
   proved require cleaner.is_ready() and cleaner.returned().size == 0
   claim if succeeds {
     io.printed() == listing(cleaner.returned())
+      and cleaner.limits() == (old cleaner).limits()
       and cleaner.machine().is_safe
       and cleaner.machine().colors == cleaner.design().colors
       and cleaner.has_caught_up()
