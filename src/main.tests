@@ -67,6 +67,16 @@ test "a bad line stops the run, and is named by its number" with scenarios {
   })
 }
 
+test "a design whose lines end in a lone CR is refused" with scenarios {
+  first_line = each("color red", "# the shield")
+  with_tool(() => {
+    expect run_command("", input: "{first_line}\rstitch 0 0\rstitch 900 0\r") == CommandResult {
+      exit_code: 1,
+      stderr: "restitch: line 1: lines must end with LF or CR LF\n",
+    }
+  })
+}
+
 test "a missing file is reported" with scenarios {
   with_tool(() => {
     expect run_command("x")
