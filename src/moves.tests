@@ -20,3 +20,9 @@ test "a position off the grid is refused" {
   expect parse("stitch 0 {word}") fails Problem.bad_coordinate
   expect parse("jump {word} 0") fails Problem.bad_coordinate
 }
+
+test "no move can hide behind another kind of line break" (first: Move, words: Text, hidden: Move) {
+  start = each(first.line(), "color red{words}", "#{words}")
+  line_break = each("\r", "\u{b}", "\u{c}", "\u{85}", "\u{2028}", "\u{2029}")
+  expect parse("{start}{line_break}{hidden.line()}") fails _
+}
