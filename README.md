@@ -24,7 +24,8 @@ Here the two tiny stitches go and the corner at `100 0` stays. The long stitch i
 and the jump gains a cut and two locks. test/run.sh has the whole output.
 
 Input and output have one move on each line. Positions are absolute, in whole grid units, from
--1000000 to 1000000. Blank lines, and lines that start with `#`, are skipped.
+-1000000 to 1000000. Blank lines, and lines that start with `#`, are skipped. Lines end with LF or
+CR LF, and any other kind of line break inside one is refused.
 
 | Line | Meaning |
 |-|-|

@@ -9,6 +9,7 @@ pub type Move =
 
 pub table Problem | message: LogLine {
   not_utf8        | "the line isn't UTF-8"
+  bad_line_break  | "lines must end with LF or CR LF"
   unknown_move    | "expected stitch X Y, jump X Y, color NAME or cut"
   bad_coordinate  | "X and Y must be whole numbers from -1000000 to 1000000"
 }
@@ -16,6 +17,7 @@ pub table Problem | message: LogLine {
 // Returns none for a blank line or a comment.
 pub fn parse(line: [u8]) -> Move? {
   text = (line.utf8() else fail Problem.not_utf8).trim()
+  if text.chars.any(is_other_line_break) { fail Problem.bad_line_break }
   if text.is_empty() or text.starts_with("#") { return none }
 
   match text.words().list() {
@@ -25,6 +27,11 @@ pub fn parse(line: [u8]) -> Move? {
     ["cut"] => :cut
     else => fail Problem.unknown_move
   }
+}
+
+// The moves after one of these would be taken for part of a comment, or of a color's name.
+fn is_other_line_break(char: Char) -> Bool {
+  char is '\r' | '\u{b}' | '\u{c}' | '\u{85}' | '\u{2028}' | '\u{2029}'
 }
 
 fn parse_coordinate(word: Str) -> Coordinate {
