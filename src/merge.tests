@@ -64,6 +64,20 @@ test "a right angle on a slope keeps its tip" {
   expect merged(side + other_side) == points([(-6, 5), (0, 0), (4, 6)])
 }
 
+test "a line that doubles back keeps its second corner" {
+  way_in = points([(0, 0), (-1, -2), (-3, -4), (-4, -7), (-6, -9), (-7, -11)])
+  way_back = points([(-5, -9), (-2, -8), (0, -6)])
+  way_out = points([(1, -9), (3, -11), (4, -14), (5, -17)])
+  kept = merged(way_in + way_back + way_out)
+  expect kept.has(Point(-7, -11)) and kept.has(Point(0, -6))
+}
+
+test "the stem of a T starts on its bar" {
+  bar = points([(0, 0), (3, 0), (6, 0), (9, 0), (12, 0), (15, 0), (12, 0), (9, 0)])
+  stem = points([(9, 3), (9, 6), (9, 9)])
+  expect merged(bar + stem).last_items(3) == points([(15, 0), (9, 0), (9, 9)])
+}
+
 fn rounded(x: F64, y: F64) -> Point {
   Point(x.round().to_int_clamped(-999, 999), y.round().to_int_clamped(-999, 999))
 }
