@@ -145,6 +145,25 @@ test "small squares, triangles and stairs keep every corner, at every slope" {
   }
 }
 
+test "two corners in a row are both kept, however the line doubles back" {
+  (shortest, stitch) = (each(4, 7), each(1.0, 2.5))
+  (first_angle, second_angle) = (each(0, 20, 45, 90), each(-90, -45, 45, 90))
+
+  // Unit stitches may leave the second corner by a hole of the first side, which blurs it.
+  blur = if stitch == 1.0 and first_angle == 0 { 2 } else { 0 }
+  for slope in 0..360 {
+    second = polar(shortest * 3 / 2 + 1 + slope % 5, slope)
+    away = polar(3 * shortest, slope + 180 + second_angle)
+    end = Point(second.x + away.x, second.y + away.y)
+    for side in 3 * shortest..4 * shortest {
+      corners = [polar(side, slope + first_angle), tip, second, end]
+      kept = merged(shrunken(corners, stitch), shortest)
+      expect kept.find(tip) is some(at)
+        and kept[at..].any(hole => hole.squared_distance(second) <= blur)
+    }
+  }
+}
+
 test "a cluster that's wider than the minimum keeps a hole on each side" {
   run = points([(0, 0), (20, 0), (20, 3), (20, -3), (40, 20)])
   expect merged(run) == points([(0, 0), (20, 3), (20, -3), (40, 20)])
@@ -168,16 +187,32 @@ test "a needle that dithers for a long time doesn't fill the memory" {
 
 type Twitch = Int where -4 <= it <= 4
 
-test "merging keeps the ends, and leaves no tiny stitch but the last" (steps: [(Twitch, Twitch)]) {
-  shortest = each(1, 2, 4, 7)
+fn wander(steps: [(Twitch, Twitch)]) -> List<Point> {
   var at = Point(0, 0), run: List<Point> = [at]
   for (x, y) in steps {
     at = Point(at.x + x, at.y + y)
     run.push(at)
   }
 
+  run
+}
+
+test "merging keeps the ends, and leaves no tiny stitch but the last" (steps: [(Twitch, Twitch)]) {
+  (run, shortest) = (wander(steps), each(1, 2, 4, 7))
   kept = merged(run, shortest)
-  expect kept.last() == at and kept.all(hole => run.has(hole))
+  expect kept.last() == run.last() and kept.all(hole => run.has(hole))
   expect run.all(hole => kept.any(near => near.is_closer_than(shortest, hole)))
   for i in 1..kept.size - 1 { expect not kept[i].is_closer_than(shortest, kept[i - 1]) }
+}
+
+test "each hole merges in its turn, and not into an earlier stroke" (steps: [(Twitch, Twitch)]) {
+  // Going over the very same holes again is dithering, which may be left out.
+  run = Set.of(wander(steps)).keys()
+  shortest = each(2, 4, 7)
+  kept = merged(run, shortest)
+  var at = 0
+  for hole in run {
+    while at < kept.size and not kept[at].is_closer_than(shortest, hole) { at += 1 }
+    expect at < kept.size
+  }
 }
