@@ -27,10 +27,12 @@
 - A run is the sewing between jumps or cuts. It starts with a hole where the jump landed, or where
   the last thread was cut.
 - If a design's first move is a stitch, sewing starts there, and not at 0 0.
-- A knot of tiny stitches becomes one hole, or a few if it reaches `--min-stitch` from that hole.
+- A knot of tiny stitches becomes one hole. If it reaches `--min-stitch` from that hole, its turns
+  count as corners, so it keeps more holes the longer it goes on.
 - Where rounding blurs a corner's tip, the hole beside it may be kept instead. That happens at blunt
-  corners, with stitches of under a unit, and with a `--min-stitch` of 2. A corner whose side is
-  under one and a half times `--min-stitch` may merge into a hole near it.
+  corners, with stitches of a unit or less, and with a `--min-stitch` of 2. A corner whose side is
+  under one and a half times `--min-stitch` may merge into a hole near it, and so may both turns of
+  a short step back along the same line.
 - Jumps in a row are measured from the last hole, so short ones that add up to a long one are cut.
   Those that stay short become one jump.
 - An uncut jump shorter than `--min-stitch` is merged as a tiny stitch would be.

@@ -80,7 +80,8 @@ These are proved of one stage. That the stages pass each other the right holes i
 
 - That corners are kept. With `--min-stitch` at 3, 4 and 7, merging keeps the exact tip of right and
   sharper angles at every degree of slope. Where rounding blurs a tip (see NOTES.md), it keeps that
-  or the hole beside it. Easing may then move a crowded corner.
+  or the hole beside it. At 4 and 7 it also keeps two corners in a row, as in an N or a T. Easing may
+  then move a crowded corner.
 - That the right holes are joined. On generated designs and options, the sewing apart from its locks
   keeps within `--min-stitch` plus `--max-nudge` of the design's lines, give or take rounding, and
   has no more breaks than the design. With nothing to merge or ease, it's on those lines and in order.

@@ -4,6 +4,7 @@
 // on a grid nearly every turn is sharp, so a corner only shows against holes well away on both
 // sides. It may be a cluster's last hole, so a cluster is held until the one after it has ended
 // too. Then the first corner is kept, or else the first hole, and the holes near it merge into it.
+// They only do so until the needle leaves it, since a line that comes back may have a corner there.
 import ./grid { Point, is_spaced, spans_under }
 import ./limits { Minimum }
 
@@ -15,10 +16,9 @@ pub type Merger {
   pub readonly kept: Point,  // The last hole that was kept.
   pub readonly last: Point,  // The last hole that was added.
   // The holes that are neither kept nor merged yet, in order.
-  pub readonly held: Set<Point> = Set(),
-  second_cluster: Point? = none,  // The first held hole that isn't near the first of them all.
+  pub readonly held: List<Point> = [],
 }
-  claim every hole in @held { not spans_under(@kept, hole, @shortest) }
+  claim @held.size == 0 or not spans_under(@kept, @held[0], @shortest)
 
 // The caller sews `start`, which is always kept.
 pub fn Merger.new(start: Point, shortest: Minimum) -> Merger {
@@ -37,17 +37,11 @@ pub fn Merger.add(edit self, hole: Point) -> List<Point> {
   var settled = List<Point>()
   while not @held.is_empty() and @is_settled_by(hole, is_full_stitch) { settled.push(@keep_next()) }
 
-  // A full stitch has to start near its own start, even if that merged into an earlier hole.
-  if is_full_stitch and @held.is_empty() and not @is_near(@kept, previous) {
-    @kept = previous
-    settled.push(previous)
-  }
+  if @held.is_empty() and @is_near(@kept, hole) { return settled }
 
-  if not @is_near(@kept, hole) {
-    @held.add(hole)
-    if @second_cluster is none and not @is_near(@held.key_at(0), hole) { @second_cluster = hole }
-  }
-
+  // A needle may dither over the same holes for any time, so only the last of those is held again.
+  if @held.has(hole) and @held[..@held.size - 1].has(@held[@held.size - 1]) { _ = @held.pop() }
+  @held.push(hole)
   settled
 }
 
@@ -69,7 +63,7 @@ pub fn Merger.finish(edit self) -> List<Point> {
 }
 
 // Each of these holes is still held, or has merged into one that's settled.
-pub spec fn Merger.accounts_for(self, holes: Set<Point>, settled: [Point]) -> Bool {
+pub spec fn Merger.accounts_for(self, holes: [Point], settled: [Point]) -> Bool {
   every hole in holes {
     @held.has(hole) or any kept in settled { spans_under(kept, hole, @shortest) }
   }
@@ -81,8 +75,9 @@ fn Merger.is_near(self, a: Point, b: Point) -> Bool { a.is_closer_than(@shortest
 fn Merger.is_settled_by(self, hole: Point, is_full_stitch: Bool) -> Bool {
   require not @held.is_empty()
 
-  if @second_cluster is some(start) { return not @is_near(start, hole) }
-  if @is_near(@held.key_at(0), hole) { return false }
+  second_cluster = @held.first_where(each => not @is_near(@held[0], each))
+  if second_cluster is some(start) { return not @is_near(start, hole) }
+  if @is_near(@held[0], hole) { return false }
 
   // A needle that's come back to the kept hole has turned around, so this hole may be a corner and
   // mustn't merge into that one.
@@ -90,51 +85,48 @@ fn Merger.is_settled_by(self, hole: Point, is_full_stitch: Bool) -> Bool {
 }
 
 fn Merger.merges_into_end(self) -> Bool {
-  @held.all(hole => @is_near(@last, hole)) and find_corner(@kept, @held.keys(), @last) is none
+  @held.all(hole => @is_near(@last, hole)) and find_corner(@kept, @held, @last) is none
 }
 
 fn Merger.keep_next(edit self) -> Point {
   require not @held.is_empty()
   claim @shortest == old @shortest and @last == old @last
-  claim @kept == result and (old @held).has(result)
+  claim @kept == result and not spans_under(old @kept, result, @shortest)
   claim every hole in old @held { @held.has(hole) or spans_under(result, hole, @shortest) }
 
-  kept = if @held.size == 1 { @held.key_at(0) } else { @choose() }
-  shortest = @shortest
-  @held.retain(hole => not kept.is_closer_than(shortest, hole))
+  // Only the first few holes go, and never none, or the callers would loop forever.
+  claim @held.size < old @held.size and @held == (old @held).last_items(@held.size)
+
+  kept = if @held.size == 1 { @held[0] } else { @choose() }
+  count = @held.find_where(hole => not @is_near(kept, hole)) else @held.size
+  @held.remove_range(0, count)
   @kept = kept
-  @second_cluster = @find_second_cluster()
   kept
-}
-
-fn Merger.find_second_cluster(self) -> Point? {
-  for hole in @held {
-    if not @is_near(@held.key_at(0), hole) { return hole }
-  }
-
-  none
 }
 
 // Narrows the held holes down to the next one to keep. All of those before it are near it.
 fn Merger.choose(self) -> Point {
   require not @held.is_empty()
-  claim @held.has(result)
+  claim not spans_under(@kept, result, @shortest) and spans_under(result, @held[0], @shortest)
 
-  var holes = @held.keys(), after = @last
+  // A needle that's come back near the kept hole has turned around, and that turn is kept first.
+  back = @held.find_where(hole => @is_near(@kept, hole)) else @held.size
+  var holes = @held[..back], after = @held.get(back) else @last
   loop {
-    invariant holes.size > 0 and every hole in holes { @held.has(hole) }
+    invariant holes.size > 0 and holes[0] == @held[0]
+    invariant every hole in holes { not spans_under(@kept, hole, @shortest) }
 
     at = find_corner(@kept, holes, after) else return holes[0]
     corner = holes[at]
     if holes[at..].find_where(hole => not @is_near(corner, hole)) is some(count) {
       // The needle may have turned again since, so look again from nearer.
       after = holes[at + count]
-      holes.truncate(at + count)
+      holes = holes[..at + count]
     } else {
       // A hole that's too far back to merge into the corner has to be settled first.
       earlier = holes[..at].find_last_where(hole => not @is_near(corner, hole)) else return corner
       after = corner
-      holes.truncate(earlier + 1)
+      holes = holes[..earlier + 1]
     }
   }
 }

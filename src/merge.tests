@@ -182,7 +182,7 @@ test "a long stitch enters a wide knot on the same side as the design's does" {
 test "a needle that dithers for a long time doesn't fill the memory" {
   var merger = Merger(Point(0, 0), 4)
   for i in 0..10_000 { expect merger.add(Point(20 + i % 3, i % 2)).is_empty() }
-  expect merger.held.size == 6
+  expect merger.held.size == 7  // Its six holes, and the one that it's at.
 }
 
 type Twitch = Int where -4 <= it <= 4
