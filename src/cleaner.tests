@@ -68,6 +68,16 @@ test "after a tiny last stitch, the lock follows the stitch before it" {
   expect cleaned("0 0, 20 0, 20 3").ends_with(", 20 0, 20 3, 15 2, 10 2, 15 2, 20 3, cut")
 }
 
+test "a design's own shrunken lock is merged away at the end of a run" {
+  expect cleaned("0 0, 12 0, 14 0, 12 0") == "{first_thread}, jump 12 0"
+}
+
+test "a run of one tiny stitch becomes one hole" {
+  expect cleaned("0 0, 1 0") == cleaned("0 0") + ", jump 1 0"
+  expect cleaned("0 0, 14 0, jump 24 0, 25 0, jump 34 0, 48 0")
+    .contains(", 14 0, jump 24 0, 24 0, jump 34 0, 34 0, 48 0, ")
+}
+
 test "the middle of a star is eased, and its points stay" {
   tips = [Point(40, 0), Point(0, 40), Point(-40, 0), Point(0, -40), Point(30, 30), Point(-30, -30)]
   star = tips.flat_map(tip => [Move.stitch(Point(0, 0)), Move.stitch(tip)])
