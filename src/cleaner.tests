@@ -368,18 +368,12 @@ test "a lock lies on the stitch beside it, unless that's tiny or a jump" (
   }
 }
 
-test "only the end of a run is tiny, or a lock that has no room" (
-  steps: List<Step>,
-  choices: Choices,
-) {
+test "nothing is tiny, but for a lock that has no room" (steps: List<Step>, choices: Choices) {
   limits = each(defaults, choices.limits())
   shortest = F64(limits.min_stitch)
   holes = holes_of(clean(design_of(steps), limits), limits)
-  for i, hole in holes {
-    ends_run = not hole.by_jump and (not hole.closing_lock.is_empty() or holes[i + 1].by_jump)
-    if hole.from is some(from) {
-      expect distance(from, hole.at) >= if ends_run { 1.0 } else { shortest }
-    }
+  for hole in holes {
+    if hole.from is some(from) { expect distance(from, hole.at) >= shortest }
 
     if limits.lock_stitch < limits.min_stitch + 2 { continue }
 

@@ -34,16 +34,15 @@ pub spec fn Design.after(self, move: Move) -> Design {
 
 pub spec data Machine {
   at: Point?,
-  holes: List<Point>,   // Those made since the last cut.
-  run_ends: List<Int>,  // The positions in `holes` of those that a jump came after.
-  marks: List<Mark>,    // Every hole so far.
+  holes: List<Point>,  // Those made since the last cut.
+  marks: List<Mark>,   // Every hole so far.
   colors: List<Text>,
   is_safe: Bool,  // Every move so far was allowed.
 }
 
 pub spec fn replay(stream: [Move], limits: Limits) -> Machine {
   last = stream.last()
-    else return Machine { at: none, holes: [], run_ends: [], marks: [], colors: [], is_safe: true }
+    else return Machine { at: none, holes: [], marks: [], colors: [], is_safe: true }
   replay(stream[..stream.size - 1], limits).after(last, limits)
 }
 
@@ -57,9 +56,9 @@ pub spec fn Machine.after(self, move: Move, limits: Limits) -> Machine {
       holes: @holes + [to],
       marks: @marks + [@mark(to)],
     }
-    :jump(to) => Machine { ..self, is_safe, at: to, run_ends: @run_ends + [@holes.size - 1] }
+    :jump(to) => Machine { ..self, is_safe, at: to }
     :color(name) => Machine { ..self, is_safe, colors: @colors + [name] }
-    :cut => Machine { ..self, is_safe, holes: [], run_ends: [] }
+    :cut => Machine { ..self, is_safe, holes: [] }
   }
 }
 
@@ -97,17 +96,15 @@ pub spec fn Machine.is_finished(self, count: Int, limits: Limits) -> Bool {
   @is_sound_up_to(end, limits) and has_lock(@holes, end, end + count, limits)
 }
 
-// The thread starts with a lock, and from there to the hole at `end` only the last stitch of a run
-// may be tiny.
+// The thread starts with a lock, and from there to the hole at `end` no stitch is tiny.
 pub spec fn Machine.is_sound_up_to(self, end: Int, limits: Limits) -> Bool {
   (has_lock(@holes, 0, 2, limits) and @has_full_stitches(2, end, limits))
     or (has_lock(@holes, 0, 4, limits) and @has_full_stitches(4, end, limits))
 }
 
 pub spec fn Machine.has_full_stitches(self, start: Int, end: Int, limits: Limits) -> Bool {
-  0 <= start <= end < @holes.size and every i in start + 1..end {
-    @run_ends.has(i) or not is_tiny(@holes[i - 1], @holes[i], limits)
-  }
+  0 <= start <= end < @holes.size
+    and every i in start..end { not is_tiny(@holes[i], @holes[i + 1], limits) }
 }
 
 // A lock is small stitches that each move the needle, and that come back to their first hole.

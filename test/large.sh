@@ -2,32 +2,22 @@
 # Runs a long design and the longest possible stitch through the built program, $PROGRAM.
 set -eu
 
-# Checks the printed stream in the file out: no stitch is over $1, and every thread is cut and
-# has a lock at each end, which comes back to its first hole. A stitch under $2 has to be the last
-# of its run, so it's followed by a jump, or by a lock and a cut.
+# Checks the printed stream in the file out: no stitch is over $1 or under $2, and every thread is
+# cut and has a lock at each end, which comes back to its first hole.
 check_output() {
   awk -v longest="$1" -v shortest="$2" '
     function fail(why) { print "line " NR ": " why; exit 1 }
     $1 == "stitch" {
       if (n > 0 && ($2 - x) ^ 2 + ($3 - y) ^ 2 > longest ^ 2) fail("the stitch is too long")
-      if (tiny && n - tiny == 4) fail("a tiny stitch came before the end of its run")
-      if (n > 0 && ($2 - x) ^ 2 + ($3 - y) ^ 2 < shortest ^ 2) {
-        if (tiny) fail("a second stitch is tiny")
-        tiny = n + 1
-      }
+      if (n > 0 && ($2 - x) ^ 2 + ($3 - y) ^ 2 < shortest ^ 2) fail("the stitch is tiny")
       x = $2; y = $3; n++
       if (n <= 5) first[n] = $0
       last[n % 5] = $0
     }
-    $1 == "jump" {
-      if (tiny && tiny != n) fail("a tiny stitch came before the end of its run")
-      tiny = 0
-    }
     $1 == "cut" {
       if (n < 5 || (first[1] != first[3] && first[1] != first[5])) fail("no lock at the start")
       if (last[n % 5] != last[(n - 2) % 5] && last[n % 5] != last[(n - 4) % 5]) fail("no lock")
-      if (tiny && (tiny == n || last[tiny % 5] != last[n % 5])) fail("the lock is tiny")
-      n = tiny = 0
+      n = 0
     }
     END { if ($1 != "cut" && n > 0) fail("the thread is left uncut") }
   ' out
