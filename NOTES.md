@@ -6,8 +6,9 @@
 - **Which lengths suit the machine and the cloth?** SPEC.md gives none, so each is an option. The
   defaults take a grid unit to be 0.1 mm, and haven't been tried on a real machine.
 - **Which wins when a tiny stitch joins two corners?** Here the merging does, since such stitches
-  break needles. A corner closer than `--min-stitch` to another, or to the start of a run, merges
-  with it. Lower that option for very fine lettering.
+  break needles. A corner closer than `--min-stitch` to the corner before it, or to the start of its
+  run, merges with that. So does the end of a run, which then stops that much short. Lower that
+  option for very fine lettering.
 - **May a lock be tiny?** SPEC.md only calls it small. Here it isn't, unless the options leave no
   room (rule 7). They aren't refused then, so raise `--lock-stitch` along with `--min-stitch`.
 
@@ -19,9 +20,8 @@
 5. The crest doesn't drift: every position is on the grid, and the needle ends where the design does.
 6. The crest keeps its shape: corners stay, and the sewing keeps close to the design's lines. Each
    hole of the design has one in its own color closer than `--min-stitch` plus `--max-nudge`.
-7. No stitch, or thread of an uncut jump, is under the minimum. The exceptions are a run's last
-   stitch, since both ends of a run stay, and locks if `--lock-stitch` is under the minimum plus 2.
-   Even those never pierce the same hole twice in a row.
+7. No stitch, or thread of an uncut jump, is under the minimum. The exception is locks, if
+   `--lock-stitch` is under the minimum plus 2. Even those never pierce the same hole twice in a row.
 
 ## Other rules
 - A run is the sewing between jumps or cuts. It starts with a hole where the jump landed, or where
@@ -47,4 +47,4 @@
   A thread's second hole is placed before its first lock, so it doesn't count that lock.
 - A crowded hole, even a corner or the end of a run, goes to the nearest free place, or else the least
   crowded. It stays if no place is better, or if moving it would make a stitch too long or tiny.
-- If the first or last hole of a thread is moved, a small jump makes up the difference.
+- If the first or last hole of a thread is moved or merged, a small jump makes up the difference.

@@ -115,34 +115,50 @@ fn Cleaner.cut(edit self) {
   claim if @position is some(at) { @needle.output.machine().at == at }
 
   @end_run()
+  @end_thread()
+  if @position is some(at) { @needle.jump(at) }
+}
+
+fn Cleaner.end_thread(edit self) {
+  proved require @can_sew_planned()
+  claim @continues(old self) and identical(@run, old @run)
+  claim @planned is none and @needle.hole() is none
+
   @sew_planned(none)
   @needle.cut()
-  if @position is some(at) { @needle.jump(at) }
 }
 
 fn Cleaner.start_run(edit self, at: Point) {
   proved require @is_in_step() and (@position else at) == at
-  proved require if @run is some(run) { not is_tiny(run.last, at, @limits()) }
   claim @continues(old self) and @is_merging() and @run?.last == at
   claim @loses_none(old self) and @has_taken(at)
 
   @end_run()
+
+  // The last run's end may have merged into another hole, so the jump is measured again from there.
+  if @planned?.hole is some(hole) {
+    if hole.is_closer_than(@limits().min_stitch, at) {
+      @run = Merger(hole, @limits().min_stitch)
+      @merge(at)
+      return
+    }
+
+    if not hole.is_within(@limits().max_jump, at) { @end_thread() }
+  }
+
   @plan(Planned { hole: at, by_jump: true })
   @run = Merger(at, @limits().min_stitch)
 }
 
 fn Cleaner.end_run(edit self) {
   proved require @is_in_step()
-  claim @continues(old self) and @run is none and @planned?.hole == (old @run)?.last
+  claim @continues(old self) and @run is none
   claim if @planned is none { @needle.hole() is none }
   claim @loses_none(old self)
 
   var run = @run.take() else return
   spec held = run.held
   @sew_through(run.finish())
-  prove every hole in held { run.held.has(hole) or @covers(@mark(hole)) }
-
-  if run.kept != run.last { @sew_to(run.last) }  // The end is kept, even if its stitch is tiny.
   prove every hole in held { @covers(@mark(hole)) }
 }
 
@@ -157,9 +173,9 @@ fn Cleaner.merge(edit self, hole: Point) {
 }
 
 fn Cleaner.sew_through(edit self, holes: [Point]) {
-  proved require @can_sew_planned() and @plans_full_stitch()
+  proved require @can_sew_planned()
   proved require @planned is some(planned) and is_spaced(planned.hole, holes, @limits().min_stitch)
-  claim @continues(old self) and identical(@run, old @run) and @plans_full_stitch()
+  claim @continues(old self) and identical(@run, old @run)
   claim @planned?.hole == (holes.last() else (old @planned)?.hole)
   claim every hole in holes { @covers_around(hole) }
 
@@ -172,23 +188,21 @@ fn Cleaner.sew_through(edit self, holes: [Point]) {
 }
 
 fn Cleaner.sew_to(edit self, to: Point) {
-  proved require @can_sew_planned() and @plans_full_stitch()
-  proved require @planned is some(planned) and planned.hole != to
+  proved require @can_sew_planned()
+  proved require @planned is some(planned) and not is_tiny(planned.hole, to, @limits())
   claim @continues(old self) and identical(@run, old @run) and @planned?.hole == to
-  claim @plans_full_stitch() or (old self).is_tiny_step(to)
 
   from = @planned?.hole else panic("a run starts with a hole")
   ends = divide(from, to, @limits().max_stitch)
   for done, end in ends {
     invariant @planned?.hole == (ends[..done].last() else from)
-    invariant @plans_full_stitch() or (done == ends.size and is_tiny(from, to, @limits()))
 
     @plan(Planned { hole: end, by_jump: false })
   }
 }
 
 fn Cleaner.plan(edit self, next: Planned) {
-  proved require @can_sew_planned() and (next.by_jump or @plans_full_stitch())
+  proved require @can_sew_planned()
   proved require if @planned is some(planned) {
     next.can_follow(planned.hole, @limits())
   } else {
@@ -196,7 +210,6 @@ fn Cleaner.plan(edit self, next: Planned) {
   }
 
   claim @continues(old self) and identical(@run, old @run) and @planned == next
-  claim @plans_full_stitch() or (old self).is_tiny_step(next.hole)
 
   @sew_planned(Link { hole: next.hole, longest: @limits().reach(next.by_jump) })
   @planned = next
@@ -206,9 +219,7 @@ fn Cleaner.sew_planned(edit self, after: Link?) {
   proved require @can_sew_planned()
   claim @continues(old self) and identical(@run, old @run) and @planned is none
   claim if old @planned is some(was) {
-    @needle.hole() is some(sewn)
-      and (sewn == was.hole or suits(after, sewn, @limits()))
-      and (@needle.can_go_on() or not (old self).plans_full_stitch())
+    @needle.hole() is some(sewn) and (sewn == was.hole or suits(after, sewn, @limits()))
   } else {
     @needle.hole() == (old @needle).hole()
   }
@@ -284,19 +295,12 @@ spec fn Cleaner.is_in_step(self) -> Bool {
 }
 
 spec fn Cleaner.is_merging(self) -> Bool {
-  @run is some(run)
-    and run.shortest == @limits().min_stitch
-    and @planned?.hole == run.kept
-    and @plans_full_stitch()
+  @run is some(run) and run.shortest == @limits().min_stitch and @planned?.hole == run.kept
 }
 
 spec fn Cleaner.can_sew_planned(self) -> Bool {
   (some(planned), some(hole)) = (@planned, @needle.hole()) else return true
-  planned.can_follow(hole, @limits()) and (planned.by_jump or @needle.can_go_on())
-}
-
-spec fn Cleaner.plans_full_stitch(self) -> Bool {
-  not (@needle.hole() is some(hole) and @is_tiny_step(hole))
+  planned.can_follow(hole, @limits())
 }
 
 // A stitch between the planned hole and this one would be tiny.
@@ -305,9 +309,7 @@ spec fn Cleaner.is_tiny_step(self, hole: Point) -> Bool {
 }
 
 spec fn Planned.can_follow(self, from: Point, limits: Limits) -> Bool {
-  spans_at_most(from, @hole, limits.reach(@by_jump))
-    and from != @hole
-    and not (@by_jump and is_tiny(from, @hole, limits))
+  spans_at_most(from, @hole, limits.reach(@by_jump)) and not is_tiny(from, @hole, limits)
 }
 
 // What every helper preserves.

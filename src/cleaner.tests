@@ -64,8 +64,16 @@ test "tiny jumps are merged as tiny stitches are" {
   expect cleaned("0 0, jump 1 0, 1 0, jump 2 1, 2 0, 14 0") == first_thread
 }
 
-test "after a tiny last stitch, the lock follows the stitch before it" {
-  expect cleaned("0 0, 20 0, 20 3").ends_with(", 20 0, 20 3, 15 2, 10 2, 15 2, 20 3, cut")
+test "a tiny last stitch merges into the corner before it, and the lock is made there" {
+  expect cleaned("0 0, 14 0, 14 3") == "{first_thread}, jump 14 3"
+}
+
+test "a jump is measured from the hole that the run's end merged into" {
+  run = "0 0, 14 0, 14 3"
+  expect cleaned("{run}, jump 14 30, 50 30").contains(", 0 0, 14 0, jump 14 30, 14 30, 50 30, ")
+  expect cleaned("{run}, jump 14 31, 50 31").starts_with("{first_thread}, jump 14 31, 14 31, ")
+  expect cleaned("{run}, jump 14 -4, 14 -40").contains(", 0 0, 14 0, jump 14 -4, 14 -4, 14 -40, ")
+  expect cleaned("{run}, jump 14 -3, 14 -40").contains(", 0 0, 14 0, 14 -40, ")
 }
 
 test "a design's own shrunken lock is merged away at the end of a run" {

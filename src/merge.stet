@@ -45,18 +45,23 @@ pub fn Merger.add(edit self, hole: Point) -> List<Point> {
   settled
 }
 
-// Returns the rest of the holes to keep. The caller then sews `last`, unless it's been kept.
+// Returns the rest of the holes to keep. The run's end is one, unless it's near the last kept hole.
 pub fn Merger.finish(edit self) -> List<Point> {
   claim @last == old @last and @kept == (result.last() else old @kept)
   claim @shortest == old @shortest and is_spaced(old @kept, result, @shortest)
-  claim every hole in @held { spans_under(@last, hole, @shortest) }
-  claim @accounts_for(old @held, result)
+  claim @held.size == 0 and @accounts_for(old @held, result)
 
   var settled = List<Point>()
   while not @held.is_empty() and not @merges_into_end() {
     invariant @accounts_for(old @held, settled)
 
     settled.push(@keep_next())
+  }
+
+  if not @held.is_empty() {
+    @held.clear()
+    @kept = @last
+    settled.push(@last)
   }
 
   settled
@@ -85,7 +90,9 @@ fn Merger.is_settled_by(self, hole: Point, is_full_stitch: Bool) -> Bool {
 }
 
 fn Merger.merges_into_end(self) -> Bool {
-  @held.all(hole => @is_near(@last, hole)) and find_corner(@kept, @held, @last) is none
+  not @is_near(@kept, @last)
+    and @held.all(hole => @is_near(@last, hole))
+    and find_corner(@kept, @held, @last) is none
 }
 
 fn Merger.keep_next(edit self) -> Point {

@@ -3,9 +3,7 @@ fn points(pairs: [(i16, i16)]) -> List<Point> { pairs.map(((x, y)) => Point(x, y
 fn merged(run: [Point], shortest: Minimum = 4) -> List<Point> {
   var merger = Merger(run[0], shortest), kept: List<Point> = [run[0]]
   for hole in run[1..] { kept.append(merger.add(hole)) }
-  kept.append(merger.finish())
-  if merger.kept != merger.last { kept.push(merger.last) }
-  kept
+  kept + merger.finish()
 }
 
 // Joins the corners with stitches of one grid step.
@@ -25,6 +23,14 @@ test "tiny stitches on a line are merged, and its ends stay" {
   expect merged(crawl(points([(0, 0), (14, 0)]))) == points([(0, 0), (4, 0), (8, 0), (14, 0)])
 }
 
+test "a straight line keeps its exact end, at any length and slope" {
+  (length, stitch) = (each(5..30), each(1.0, 2.5))
+  for slope in 0..360 {
+    end = polar(length, slope)
+    expect merged(shrunken([Point(0, 0), end], stitch)).last() == end
+  }
+}
+
 test "stitches of the minimum length or more are left alone" {
   run = points([(0, 0), (4, 0), (8, 0), (8, 4), (8, 0), (50, 0)])
   expect merged(run) == run
@@ -42,8 +48,7 @@ test "a corner is kept, whichever end of a tiny stitch it's at" {
 }
 
 test "a corner is kept just before the end of a run" {
-  run = points([(0, 0), (20, 0), (20, 3)])
-  expect merged(run) == run
+  expect merged(points([(0, 0), (20, 0), (20, 3)])) == points([(0, 0), (20, 0)])
 }
 
 test "shapes of tiny stitches keep every corner, at any size" {
@@ -197,12 +202,13 @@ fn wander(steps: [(Twitch, Twitch)]) -> List<Point> {
   run
 }
 
-test "merging keeps the ends, and leaves no tiny stitch but the last" (steps: [(Twitch, Twitch)]) {
+test "merging goes to the end, and leaves no tiny stitch" (steps: [(Twitch, Twitch)]) {
   (run, shortest) = (wander(steps), each(1, 2, 4, 7))
   kept = merged(run, shortest)
-  expect kept.last() == run.last() and kept.all(hole => run.has(hole))
+  expect kept[kept.size - 1].is_closer_than(shortest, run[run.size - 1])
+  expect kept.all(hole => run.has(hole))
   expect run.all(hole => kept.any(near => near.is_closer_than(shortest, hole)))
-  for i in 1..kept.size - 1 { expect not kept[i].is_closer_than(shortest, kept[i - 1]) }
+  for i in 1..kept.size { expect not kept[i].is_closer_than(shortest, kept[i - 1]) }
 }
 
 test "each hole merges in its turn, and not into an earlier stroke" (steps: [(Twitch, Twitch)]) {

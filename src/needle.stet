@@ -36,12 +36,6 @@ pub fn Needle.hole(self) -> Point? {
   }
 }
 
-// After a tiny stitch, only a jump or a cut may come.
-pub spec fn Needle.can_go_on(self) -> Bool {
-  holes = @output.machine().holes
-  holes.size < 2 or not is_tiny(holes[holes.size - 2], holes[holes.size - 1], @limits())
-}
-
 // What stitches, jumps and cuts leave alone.
 pub spec fn Needle.continues(self, before: Needle) -> Bool {
   @output.limits == before.output.limits
@@ -57,7 +51,7 @@ pub spec fn Needle.has_pierced(self, at: Point) -> Bool {
 // Makes the first hole of a thread.
 pub fn Needle.enter(edit self, at: Point) {
   proved require @hole() is none
-  claim @continues(old self) and @hole() == at and @has_pierced(at) and @can_go_on()
+  claim @continues(old self) and @hole() == at and @has_pierced(at)
 
   @jump(at)
   @output.add(:stitch(at))
@@ -67,9 +61,8 @@ pub fn Needle.enter(edit self, at: Point) {
 // Takes the thread to its next hole. `by_jump` keeps a short jump of the design as a jump.
 pub fn Needle.stitch(edit self, to: Point, by_jump: Bool) {
   proved require @hole() is some(hole) and spans_at_most(hole, to, @limits().reach(by_jump))
-  spec is_full = old (@hole() is some(hole) and not is_tiny(hole, to, @limits()))
-  proved require @hole() != to and if by_jump { is_full } else { @can_go_on() }
-  claim @continues(old self) and @hole() == to and @has_pierced(to) and @can_go_on() == is_full
+  proved require @hole() is some(hole) and not is_tiny(hole, to, @limits())
+  claim @continues(old self) and @hole() == to and @has_pierced(to)
 
   from = @hole() else panic("a stitch needs a hole to start from")
 
@@ -84,11 +77,7 @@ pub fn Needle.stitch(edit self, to: Point, by_jump: Bool) {
   }
 
   @output.add(:stitch(to))
-
-  // A tiny stitch has no room for a lock, so that would go along the stitch before it.
-  is_short = from.is_closer_than(@output.limits.min_stitch, to)
-  guide = if is_short and @thread is :sewing(_, earlier) { earlier } else { behind }
-  @thread = :sewing(to, guide)
+  @thread = :sewing(to, behind)
 }
 
 // Goes to a place with the thread cut, unless the needle is there already.
