@@ -21,6 +21,11 @@ test "a lock takes one step if two would be tiny" {
   expect lock(Point(5, 5), Point(0, 0), defaults) == [Point(2, 2), Point(5, 5)]
 }
 
+test "a lock that has no room for a full step takes a nearly full one" {
+  limits = Limits { ..defaults, min_stitch: each(6, 7) }
+  expect lock(Point(0, 0), Point(5, 5), limits) == [Point(4, 4), Point(0, 0)]
+}
+
 test "a lock is tiny if the options ask for that" {
   expect lock(Point(0, 0), Point(30, 0), Limits { ..defaults, lock_stitch: 3 })
     == [Point(3, 0), Point(6, 0), Point(3, 0), Point(0, 0)]
