@@ -376,18 +376,19 @@ test "a lock lies on the stitch beside it, unless that's tiny or a jump" (
   }
 }
 
-test "nothing is tiny, but for a lock that has no room" (steps: List<Step>, choices: Choices) {
+test "nothing is tiny, but for a lock that's nearly as long as it may be" (
+  steps: List<Step>,
+  choices: Choices,
+) {
   limits = each(defaults, choices.limits())
   shortest = F64(limits.min_stitch)
   holes = holes_of(clean(design_of(steps), limits), limits)
   for hole in holes {
     if hole.from is some(from) { expect distance(from, hole.at) >= shortest }
 
-    if limits.lock_stitch < limits.min_stitch + 2 { continue }
-
     var from = hole.at
     for to in hole.opening_lock + hole.closing_lock {
-      expect distance(from, to) >= shortest
+      expect distance(from, to) >= min(shortest, F64(limits.lock_stitch - 2))
       from = to
     }
   }

@@ -114,11 +114,11 @@ pub spec fn has_lock(holes: [Point], first: Int, last: Int, limits: Limits) -> B
     and every i in first..last { is_small_stitch(holes[i], holes[i + 1], limits) }
 }
 
-// It may only be tiny if the limits leave no room for rounding to the grid.
+// It may only be tiny if it's within 2 of its limit, which is the room that rounding needs.
 pub spec fn is_small_stitch(from: Point, to: Point, limits: Limits) -> Bool {
   from != to
     and spans_at_most(from, to, limits.lock_stitch)
-    and (limits.lock_stitch < limits.min_stitch + 2 or not is_tiny(from, to, limits))
+    and not spans_under(from, to, min(limits.min_stitch, limits.lock_stitch - 2))
 }
 
 pub spec fn is_tiny(from: Point, to: Point, limits: Limits) -> Bool {
