@@ -9,8 +9,9 @@
   break needles. A corner closer than `--min-stitch` to the corner before it, or to the start of its
   run, merges with that. So does the end of a run, which then stops that much short. Lower that
   option for very fine lettering.
-- **May a lock be tiny?** SPEC.md only calls it small. Here it isn't, unless the options leave no
-  room (rule 7). They aren't refused then, so raise `--lock-stitch` along with `--min-stitch`.
+- **May a lock be tiny?** SPEC.md only calls it small. Here it isn't, unless `--lock-stitch` is under
+  the minimum plus 2 (rule 7). Such options could be refused instead, but aren't, so raise
+  `--lock-stitch` along with `--min-stitch`.
 
 ## Rules that must always hold
 1. No sewn stitch is longer than the maximum.
@@ -20,8 +21,8 @@
 5. The crest doesn't drift: every position is on the grid, and the needle ends where the design does.
 6. The crest keeps its shape: corners stay, and the sewing keeps close to the design's lines. Each
    hole of the design has one in its own color closer than `--min-stitch` plus `--max-nudge`.
-7. No stitch, or thread of an uncut jump, is under the minimum. The exception is locks, if
-   `--lock-stitch` is under the minimum plus 2. Even those never pierce the same hole twice in a row.
+7. No stitch, or thread of an uncut jump, is under the minimum. The exception is a lock's stitch that
+   is within 2 of `--lock-stitch`. Even those never pierce the same hole twice in a row.
 
 ## Other rules
 - A run is the sewing between jumps or cuts. It starts with a hole where the jump landed, or where

@@ -55,8 +55,8 @@ These hold for the printed moves of every run that succeeds, for every design an
 src/rules.stet says exactly what they mean.
 
 - No stitch is longer than the maximum, including locks and the thread of an uncut jump.
-- From hole to hole, no stitch or uncut jump is shorter than `--min-stitch`, except in locks if
-  `--lock-stitch` is under `--min-stitch` plus 2. A thread never pierces the same hole twice in a row.
+- From hole to hole, no stitch or uncut jump is shorter than `--min-stitch`, except for a lock's
+  stitch that's within 2 of `--lock-stitch`. A thread never pierces the same hole twice in a row.
 - Both ends of every stitch of the design get a hole, in their own color, that's closer than
   `--min-stitch` plus `--max-nudge`.
 - Every thread starts with a lock, and ends with a lock and a cut. A lock is two or four small

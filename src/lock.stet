@@ -1,8 +1,9 @@
 // Locking stitches, which keep a cut end from unraveling.
 import ./divide { divide }
-import ./grid { Point, spans_under, triangle_inequality }
-import ./limits { Limits }
+import ./grid { Point, spans_at_most, spans_under, triangle_inequality }
+import ./limits { Limits, Minimum, StitchLimit }
 import ./rules { is_small_stitch }
+import ./squares { square_grows }
 
 // Returns small stitches that go from `anchor` toward `guide` and back. The guide is the other
 // end of a stitch at the anchor, so the lock lies on that stitch and doesn't show. If there's no
@@ -23,26 +24,42 @@ pub fn lock(anchor: Point, guide: Point, limits: Limits) -> List<Point> {
   // A short stitch has room for one step. Sewing that twice would crowd both of its holes.
   if steps.size == 1 { return [steps[0], anchor] }
 
-  is_tiny = anchor.is_closer_than(limits.min_stitch, steps[0])
-    or steps[0].is_closer_than(limits.min_stitch, steps[1])
-  if is_tiny and full_step(anchor, toward, limits) is some(step) { return [step, anchor] }
+  if has_step_under(limits.min_stitch, anchor, steps)
+      and one_step(anchor, toward, limits.min_stitch, limits.lock_stitch) is some(step) {
+    return [step, anchor]
+  }
 
+  // Even with no room for a full step, there's room for one that's within 2 of the limit.
+  nearly_full = (limits.lock_stitch - 2).clamp(1, limits.min_stitch)
+  proof square_grows(nearly_full, limits.min_stitch)
+  if has_step_under(nearly_full, anchor, steps)
+      and one_step(anchor, toward, nearly_full, limits.lock_stitch) is some(step) {
+    return [step, anchor]
+  }
+
+  prove is_small_stitch(anchor, steps[0], limits) and is_small_stitch(steps[0], steps[1], limits)
   [steps[0], steps[1], steps[0], anchor]
 }
 
-// The nearest hole on the way that isn't a tiny stitch away, unless that's too far for a lock.
-fn full_step(anchor: Point, toward: Point, limits: Limits) -> Point? {
+fn has_step_under(length: Minimum, anchor: Point, steps: [Point]) -> Bool {
+  require steps.size >= 2
+
+  anchor.is_closer_than(length, steps[0]) or steps[0].is_closer_than(length, steps[1])
+}
+
+// The nearest hole on the way that's at least `shortest` away, unless that's beyond `longest`.
+fn one_step(anchor: Point, toward: Point, shortest: Minimum, longest: StitchLimit) -> Point? {
   claim if result is some(step) {
-    is_small_stitch(anchor, step, limits)
+    not spans_under(anchor, step, shortest) and spans_at_most(anchor, step, longest)
   } else {
-    limits.lock_stitch < limits.min_stitch + 2 or spans_under(anchor, toward, limits.min_stitch)
+    longest < shortest + 2 or spans_under(anchor, toward, shortest)
   }
 
   holes = divide(anchor, toward, 2)
-  at = try holes.find_where(hole => not anchor.is_closer_than(limits.min_stitch, hole))
+  at = try holes.find_where(hole => not anchor.is_closer_than(shortest, hole))
   spec before = if at == 0 { anchor } else { holes[at - 1] }
-  proof triangle_inequality(anchor, before, holes[at], limits.min_stitch, 2)
-  if anchor.is_within(limits.lock_stitch, holes[at]) { holes[at] } else { none }
+  proof triangle_inequality(anchor, before, holes[at], shortest, 2)
+  if anchor.is_within(longest, holes[at]) { holes[at] } else { none }
 }
 
 // The guide for a hole that has no stitch long enough to hold a lock. It's two steps away, toward
