@@ -62,10 +62,14 @@ src/rules.stet says exactly what they mean.
 - Every thread starts with a lock, and ends with a lock and a cut. A lock is two or four small
   stitches that come back to their first hole.
 - The thread is cut before every color change, and before any jump that would take it further than
-  `--max-jump` from its last hole. Every long jump of the design leaves the thread cut.
+  `--max-jump` from its last hole. Every long jump of the design leaves the thread cut. A jump is
+  long if it ends further than `--max-jump` from the design's last stitch.
 - The colors come out in the same order, with none lost or added.
 - At every color change, cut and long jump of the design, and at its end, the needle is exactly where
   the design's is.
+
+It's also proved that each move that's read is passed on to be cleaned, and that a run never exits
+with 0 once a line has been refused.
 
 These are proved of one stage. That the stages pass each other the right holes is only tested.
 
@@ -86,5 +90,6 @@ These are proved of one stage. That the stages pass each other the right holes i
   has no more breaks than the design. With nothing to merge or ease, it's on those lines and in order.
 - That a lock lies on the stitch beside it.
 - That a crowded hole goes to the nearest of its best places.
-- Reading the options and the text, passing each move on to be cleaned, and how a move is spelled in
-  the output.
+- That the thread isn't cut where it needn't be.
+- Reading the options and the text, that each move is cleaned just once and in order, and how a move
+  is spelled in the output.

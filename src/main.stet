@@ -60,6 +60,10 @@ fn run(file: cli.File?, edit cleaner: Cleaner) {
       and cleaner.has_caught_up()
   }
 
+  // Each move that's read is cleaned, and no bad line is skipped.
+  claim after moves.parse(_) returned some(parsed) { Cleaner.add(move: parsed) called }
+  claim if succeeds { moves.parse never failed _ }
+
   var input = io.reader_or_stdin(file?.path()), number = 0
   while input.read_line() is some(line) {
     number += 1
@@ -71,6 +75,9 @@ fn run(file: cli.File?, edit cleaner: Cleaner) {
 }
 
 fn main() -> u8 {
+  // Output that's incomplete never passes for a finished design.
+  claim if run failed _ { result != 0 }
+
   options = cli.read<Options>("restitch") catch e { return cli.report(e) }
   var cleaner = Cleaner(options.limits())
   run(options.file, edit cleaner) catch e {
