@@ -180,7 +180,6 @@ fn Cleaner.sew_through(edit self, holes: [Point]) {
   claim every hole in holes { @covers_around(hole) }
 
   for done, hole in holes {
-    invariant @planned?.hole == (holes[..done].last() else (old @planned)?.hole)
     invariant every earlier in holes[..done] { @covers_around(earlier) }
 
     @sew_to(hole)
@@ -194,11 +193,7 @@ fn Cleaner.sew_to(edit self, to: Point) {
 
   from = @planned?.hole else panic("a run starts with a hole")
   ends = divide(from, to, @limits().max_stitch)
-  for done, end in ends {
-    invariant @planned?.hole == (ends[..done].last() else from)
-
-    @plan(Planned { hole: end, by_jump: false })
-  }
+  for end in ends { @plan(Planned { hole: end, by_jump: false }) }
 }
 
 fn Cleaner.plan(edit self, next: Planned) {

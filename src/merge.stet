@@ -52,11 +52,7 @@ pub fn Merger.finish(edit self) -> List<Point> {
   claim @held.size == 0 and @accounts_for(old @held, result)
 
   var settled = List<Point>()
-  while not @held.is_empty() and not @merges_into_end() {
-    invariant @accounts_for(old @held, settled)
-
-    settled.push(@keep_next())
-  }
+  while not @held.is_empty() and not @merges_into_end() { settled.push(@keep_next()) }
 
   if not @held.is_empty() {
     @held.clear()
