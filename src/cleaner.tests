@@ -360,16 +360,16 @@ test "with nothing tiny and no easing, each stitch is sewn in order, on its own 
   expect next == holes.size and holes.count(hole => hole.by_jump) <= 1
 }
 
-test "a lock lies on the stitch beside it, unless that's tiny or a jump" (
+test "a lock lies on the stitch beside it, unless that's a jump" (
   steps: List<Step>,
   choices: Choices,
 ) {
   limits = each(defaults, choices.limits())
   holes = holes_of(clean(design_of(steps), limits), limits)
   for i, hole in holes {
-    (from, to) = hole.line()
-    if distance(from, to) < F64(limits.min_stitch) { continue }
+    if hole.from is none or hole.by_jump { continue }
 
+    (from, to) = hole.line()
     for place in holes[i - 1].opening_lock + hole.closing_lock {
       expect distance_to_line(place, from, to) < rounding
     }
