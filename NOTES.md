@@ -6,12 +6,18 @@
 - **Which lengths suit the machine and the cloth?** SPEC.md gives none, so each is an option. The
   defaults take a grid unit to be 0.1 mm, and haven't been tried on a real machine.
 - **Which wins when a tiny stitch joins two corners?** Here the merging does, since such stitches
-  break needles. A corner closer than `--min-stitch` to the corner before it, or to the start of its
-  run, merges with that. So does the end of a run, which then stops that much short. Lower that
-  option for very fine lettering.
+  break needles. A corner closer than `--min-stitch` to the corner before it, or a first corner
+  that close to the start of its run, merges with that. So does the end of a run, which then stops
+  that much short. Lower that option for very fine lettering.
 - **May a lock be tiny?** SPEC.md only calls it small. Here it isn't, unless `--lock-stitch` is under
   the minimum plus 2 (rule 7). Such options could be refused instead, but aren't, so raise
   `--lock-stitch` along with `--min-stitch`.
+- **Should a dot be sewn at all?** A run that shrinks to one hole still gets both locks, so it's nine
+  holes in a sideways dash of 8 units, four of them in one place. It could be dropped, or share a lock.
+- **May locks crowd a spot?** They lie on their stitch so as not to show, and so aren't eased:
+  `stitch 0 0`, `stitch 14 0` pierces 7 0 four times. They could be moved aside instead.
+- **May easing move a corner?** SPEC.md only says that merging keeps corners. Here a crowded one moves
+  by up to `--max-nudge`, as where an outline goes round twice. It could stay, and be crowded.
 
 ## Rules that must always hold
 1. No sewn stitch is longer than the maximum.
@@ -40,8 +46,7 @@
 - A `cut` with no thread to cut is dropped, and so is a jump that goes nowhere. A color is kept even
   if it repeats or sews nothing.
 - A lock goes two steps along the neighboring stitch and back, or one step if that stitch is short
-  or two would be tiny. If there's no stitch of at least `--min-stitch` to follow, it goes sideways,
-  and may show.
+  or two would be tiny. If there's no stitch to follow, it goes sideways, and may show.
 - A design's own locks aren't recognized. Tiny ones are merged away, and larger ones stay beside the
   new ones, so a design should be cleaned only once.
 - Crowding counts the last 128 holes, across cuts and colors. Locks count, but aren't moved.
