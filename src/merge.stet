@@ -78,11 +78,7 @@ fn Merger.is_settled_by(self, hole: Point, is_full_stitch: Bool) -> Bool {
 
   second_cluster = @held.first_where(each => not @is_near(@held[0], each))
   if second_cluster is some(start) { return not @is_near(start, hole) }
-  if @is_near(@held[0], hole) { return false }
-
-  // A needle that's come back to the kept hole has turned around, so this hole may be a corner and
-  // mustn't merge into that one.
-  is_full_stitch or @is_near(@kept, hole)
+  is_full_stitch and not @is_near(@held[0], hole)
 }
 
 fn Merger.merges_into_end(self) -> Bool {
