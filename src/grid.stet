@@ -59,6 +59,26 @@ expect Point(5, 3).squared_distance_to_stitch(Point(0, 0), Point(10, 0)) == 9.0
 expect Point(12, 0).squared_distance_to_stitch(Point(0, 0), Point(10, 0)) == 4.0
 expect Point(3, 4).squared_distance_to_stitch(Point(0, 0), Point(0, 0)) == 25.0
 
+// Whether this is within `length` of the endless line through `start` and `end`. If those are the
+// same place there's no such line, and nothing is near it.
+pub fn Point.is_near_line(self, length: Length, start: Point, end: Point) -> Bool {
+  across = i128((@x - start.x) * (end.y - start.y) - (@y - start.y) * (end.x - start.x))
+  start != end and across * across <= i128(length * length) * start.squared_distance(end)
+}
+
+// Whether this is within `length` of the segment from `start` to `end`. Unlike a comparison with
+// `squared_distance_to_stitch`, it's exact however long the segment is.
+pub fn Point.is_near_segment(self, length: Length, start: Point, end: Point) -> Bool {
+  if not start.is_sharp_turn(self, end) { return @is_within(length, start) }
+  if not end.is_sharp_turn(self, start) { return @is_within(length, end) }
+  @is_near_line(length, start, end)
+}
+
+// Whether a needle turns here by more than a right angle, on its way from `before` to `after`.
+pub fn Point.is_sharp_turn(self, before: Point, after: Point) -> Bool {
+  (@x - before.x) * (after.x - @x) + (@y - before.y) * (after.y - @y) < 0
+}
+
 pub proof fn triangle_inequality(from: Point, via: Point, to: Point, first: Int, second: Int) {
   require first >= 0, second >= 0, spans_under(from, via, first), spans_at_most(via, to, second)
   claim spans_under(from, to, first + second)

@@ -1,0 +1,35 @@
+const origin = Point(0, 0)
+
+test "a right angle isn't a sharp turn" {
+  corner = Point(100, 0)
+  expect corner.is_sharp_turn(origin, each(Point(99, 100), origin))
+  expect not corner.is_sharp_turn(origin, each(Point(100, 100), Point(200, 0)))
+}
+
+test "a line is endless, and the distance itself counts as near" {
+  end = Point(30, 40)
+  hole = each(Point(4, -3), Point(11, 23), Point(304, 397), Point(-304, -397))
+  expect hole.is_near_line(5, origin, end) and not hole.is_near_line(4, origin, end)
+}
+
+test "a segment stops at its ends" {
+  end = Point(30, 40)
+  hole = each(Point(4, -3), Point(11, 23), Point(33, 44), Point(-5, 0))
+  expect hole.is_near_segment(5, origin, end) and not hole.is_near_segment(4, origin, end)
+}
+
+test "one place is a segment, but not a line" {
+  expect Point(0, 2).is_near_segment(2, origin, origin)
+  expect not Point(1, 2).is_near_segment(2, origin, origin)
+  expect not origin.is_near_line(2, origin, origin)
+}
+
+test "nothing rounds, even across the whole grid" {
+  (start, end) = (Point(-1_000_000, -750_000), Point(1_000_000, 750_000))
+  expect Point(-2, 1).is_near_segment(2, start, end)
+  expect not Point(-1, 2).is_near_segment(2, start, end)
+
+  // These lines pass a trillionth of a unit or so outside the limit, and inside it.
+  expect not Point(2, 0).is_near_line(1, origin, Point(716_035, 413_403))
+  expect Point(2, 0).is_near_line(1, origin, Point(978_122, 564_719))
+}
