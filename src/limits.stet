@@ -10,6 +10,9 @@ pub type HoleCount = Int where it >= 1
 // Every place in reach is tried, so the work for a crowded hole grows with the square of this.
 pub type Nudge = Int where 0 <= it <= 100
 
+// 0 turns thinning off.
+pub type RowGap = Int where 0 <= it <= 100
+
 // What the operator chooses, in grid units. The options in main.stet describe each one.
 pub data Limits {
   min_stitch: Minimum,
