@@ -10,7 +10,16 @@ const max_row_stitches = 100
 // How far a hole may be from a row or an edge that still counts as straight.
 const max_bend = 2
 
+// How many rows were dropped, and how many stitches they had.
+pub data Tally { rows: Int = 0, holes: Int = 0 }
+
+pub fn Tally.add(edit self, other: Tally) {
+  @rows = @rows.checked_add(other.rows) else panic("no design has that many rows")
+  @holes = @holes.checked_add(other.holes) else panic("no design has that many holes")
+}
+
 pub type Thinner {
+  pub readonly tally: Tally = Tally {},
   gap: RowGap,
   shortest: Minimum,
   held: List<Point>,          // The last hole that was kept, and then those that aren't settled.
@@ -62,6 +71,7 @@ fn Thinner.end_row(edit self) -> List<Point> {
     return settled
   }
 
+  @tally.add(Tally { rows: 2, holes: d - b })
   @held.remove_range(b + 1, d + 1)
   @ends = [b, e - (d - b), f - (d - b)]
   []

@@ -1,13 +1,19 @@
 import ./grid { Coordinate }
+import ./thin_model { Patch }
 
-fn thin(run: [Point], gap: RowGap, shortest: Minimum = 4) -> List<Point> {
+fn thin_and_count(run: [Point], gap: RowGap, shortest: Minimum) -> (List<Point>, Tally) {
   var thinner = Thinner(run[0], gap, shortest), kept: List<Point> = [run[0]]
   for hole in run[1..] {
     kept.append(thinner.add(hole))
     expect thinner.held.size <= 501
   }
 
-  kept + thinner.finish()
+  kept.append(thinner.finish())
+  (kept, thinner.tally)
+}
+
+fn thin(run: [Point], gap: RowGap, shortest: Minimum = 4) -> List<Point> {
+  thin_and_count(run, gap, shortest).0
 }
 
 fn coordinate(word: Str) -> Coordinate { word.to_int() else panic("not a number") }
@@ -104,4 +110,21 @@ test "a row or a run of any length is held a short stretch at a time" {
 
   on_the_spot = List.filled_by(2000, i => Point(i % 2 * 20, 0))
   expect thin(on_the_spot, 5) == on_the_spot[..4]
+}
+
+type SmallGap = Int where 1 <= it <= 12
+
+test "any patch is thinned and counted as the slow model says, and is never bared" (
+  patch: Patch,
+  gap: SmallGap,
+) {
+  shortest = each(1, 4)
+  run = patch.run(shortest)
+  (kept, dropped) = thin_model.split_rows(run, gap, shortest)
+  (holes, tally) = thin_and_count(run, gap, shortest)
+  expect holes == [run[0]] + kept.flat_map(row => row.holes) and holes.last() == run.last()
+  expect tally == Tally { rows: dropped.size, holes: dropped.sum(row => row.holes.size) }
+  for gone in dropped {
+    expect kept.any(row => row.covers(gone.start, gap) and row.covers(gone.end(), gap))
+  }
 }
