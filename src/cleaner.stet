@@ -1,5 +1,6 @@
 // The filter: it takes a design's moves one at a time, and gives back the cleaned ones.
-// Stitches are merged, then divided, then eased, and last the needle adds the locks.
+// Stitches are merged, thinned, divided and eased in that order, and last the needle adds the
+// locks.
 import ./divide { divide }
 import ./ease { Link, suits }
 import ./grid { Point, is_spaced, spans_at_most, spans_under, triangle_inequality }
@@ -8,6 +9,7 @@ import ./merge { Merger }
 import ./moves { Move }
 import ./needle { Needle }
 import ./rules { Design, Machine, Mark, is_tiny, read_design, replay }
+import ./thin { Thinner }
 
 type Planned { hole: Point, by_jump: Bool }
 
@@ -16,6 +18,7 @@ pub type Cleaner {
   pub readonly given: ProofOnly<List<Move>> = proof_only([]),  // Every move that was added.
   position: Point? = none,  // Where the design's last stitch or jump ended.
   run: Merger? = none,  // The sewing since the last jump or cut.
+  thinner: Thinner? = none,  // The same run's merged holes, if thinning is on.
   planned: Planned? = none,  // The next hole, which can't be eased until the one after is known.
 }
 
@@ -114,7 +117,8 @@ fn Cleaner.cut(edit self) {
   claim @loses_none(old self)
   claim if @position is some(at) { @needle.output.machine().at == at }
 
-  @end_run()
+  @end_merging()
+  @end_thinning()
   @end_thread()
   if @position is some(at) { @needle.jump(at) }
 }
@@ -133,24 +137,31 @@ fn Cleaner.start_run(edit self, at: Point) {
   claim @continues(old self) and @is_merging() and @run?.last == at
   claim @loses_none(old self) and @has_taken(at)
 
-  @end_run()
+  @end_merging()
 
   // The last run's end may have merged into another hole, so the jump is measured again from there.
-  if @planned?.hole is some(hole) {
+  if @last_merged() is some(hole) {
     if hole.is_closer_than(@limits().min_stitch, at) {
+      // The jump is merged away, so thinning carries on across it.
       @run = Merger(hole, @limits().min_stitch)
       @merge(at)
       return
     }
 
+    @end_thinning()
     if not hole.is_within(@limits().max_jump, at) { @end_thread() }
   }
 
   @plan(Planned { hole: at, by_jump: true })
   @run = Merger(at, @limits().min_stitch)
+  if @limits().row_gap > 0 {
+    @thinner = Thinner(at, @limits().row_gap, @limits().min_stitch)
+  }
 }
 
-fn Cleaner.end_run(edit self) {
+fn Cleaner.last_merged(self) -> Point? { @thinner?.last() else @planned?.hole }
+
+fn Cleaner.end_merging(edit self) {
   proved require @is_in_step()
   claim @continues(old self) and @run is none
   claim if @planned is none { @needle.hole() is none }
@@ -158,7 +169,7 @@ fn Cleaner.end_run(edit self) {
 
   var run = @run.take() else return
   spec held = run.held
-  @sew_through(run.finish())
+  @thin(run.finish())
   prove every hole in held { @covers(@mark(hole)) }
 }
 
@@ -169,7 +180,18 @@ fn Cleaner.merge(edit self, hole: Point) {
 
   edit run = @run else panic("a stitch starts a run first")
   kept = run.add(hole)
+  @thin(kept)
+}
+
+fn Cleaner.thin(edit self, holes: [Point]) {
+  edit thinner = @thinner else return @sew_through(holes)
+  kept = thinner.add_all(holes)
   @sew_through(kept)
+}
+
+fn Cleaner.end_thinning(edit self) {
+  var thinner = @thinner.take() else return
+  @sew_through(thinner.finish())
 }
 
 fn Cleaner.sew_through(edit self, holes: [Point]) {
@@ -290,7 +312,7 @@ spec fn Cleaner.is_in_step(self) -> Bool {
 }
 
 spec fn Cleaner.is_merging(self) -> Bool {
-  @run is some(run) and run.shortest == @limits().min_stitch and @planned?.hole == run.kept
+  @run is some(run) and run.shortest == @limits().min_stitch and @last_merged() == run.kept
 }
 
 spec fn Cleaner.can_sew_planned(self) -> Bool {

@@ -1,4 +1,4 @@
-import ./limits { defaults }
+import ./limits { RowGap, defaults }
 
 fn clean(design: [Move], limits: Limits) -> List<Move> {
   var cleaner = Cleaner(limits), output = List<Move>()
@@ -119,6 +119,88 @@ test "the locks of a short diagonal have no tiny stitch" {
   expect cleaned("0 0, 5 5") == "jump 0 0, 0 0, 3 3, 0 0, 5 5, 2 2, 5 5, cut"
 }
 
+fn thinning(row_gap: RowGap) -> Limits { Limits { ..defaults, row_gap } }
+
+test "a tight satin is thinned" {
+  design = "0 0, 1 20, 2 0, 3 20, 4 0, 5 20, 6 0, 7 20, 8 0, 9 20, 10 0, 11 20, 12 0, 13 20"
+  limits = thinning(6)
+  expect cleaned(design, limits)
+    == "jump 0 0, 0 0, 0 5, 1 10, 0 5, 0 0, 1 20, 6 0, 7 20, 12 0, 13 20, 13 15, 13 10, 13 15, "
+      + "13 20, cut"
+}
+
+test "a fill is thinned once its tiny turns are merged" {
+  design = "color navy, jump 0 0, 20 0, 40 0, 60 0, 61 1, 45 1, 25 1, 1 1, 2 2, 20 2, 40 2, 62 2, "
+    + "63 3, 45 3, 25 3, 3 3, 4 4, 20 4, 40 4, 64 4"
+  limits = thinning(5)
+  expect cleaned(design, limits)
+    == "color navy, jump 0 0, 0 0, 7 0, 13 0, 7 0, 0 0, 20 0, 40 0, 61 1, 45 3, 25 3, 3 3, "
+      + "20 4, 40 4, 64 4, 58 4, 52 4, 58 4, 64 4, cut"
+}
+
+test "a point in an edge is kept, and each run is thinned by itself" {
+  design = "0 0, 1 20, 2 0, 3 23, 4 0, 5 20, jump 100 0, 101 20, 102 0, 103 22, 104 0, 105 20"
+  limits = thinning(4)
+  expect cleaned(design, limits)
+    == "jump 0 0, 0 0, 0 5, 1 10, 0 5, 0 0, 1 20, 2 0, 3 23, 4 0, 5 20, 5 15, 5 10, 5 15, 5 20, "
+      + "cut, jump 100 0, 100 0, 100 5, 101 10, 100 5, 100 0, 101 20, 104 0, 105 20, 105 15, "
+      + "105 10, 105 15, 105 20, cut"
+}
+
+test "a new stitch that's too long is divided" {
+  design = "0 0, 0 70, 2 0, 2 70, 4 0, 4 70"
+  limits = thinning(4)
+  expect cleaned(design, limits)
+    == "jump 0 0, 0 0, 0 7, 0 14, 0 7, 0 0, 0 70, 2 35, 4 0, 4 70, 4 63, 4 56, 4 63, 4 70, cut"
+}
+
+test "thinning stops at a short jump, but not at a tiny one" {
+  design = "color red, 0 0, 1 20, 2 0, 3 20, jump 4 0, 5 20, 6 0, 7 20, color gold, jump 100 0, "
+    + "101 20, 102 0, jump 102 1, 103 20, 104 0, 105 20"
+  limits = Limits { ..thinning(5), max_nudge: 0 }
+  expect cleaned(design, limits)
+    == "color red, jump 0 0, 0 0, 0 5, 1 10, 0 5, 0 0, 1 20, 2 0, 3 20, jump 4 0, 4 0, 5 20, "
+      + "6 0, 7 20, 7 15, 7 10, 7 15, 7 20, cut, color gold, jump 100 0, 100 0, 100 5, 101 10, "
+      + "100 5, 100 0, 101 20, 104 0, 105 20, 105 15, 105 10, 105 15, 105 20, cut"
+}
+
+test "thinning leaves no tiny stitch, and spares curved rows and a triple line" {
+  design = "0 0, 0 30, 1 0, 1 31, 2 27, 2 0, 2 32, jump 100 0, 120 3, 140 0, 120 4, 100 1, 120 5, "
+    + "140 2, 120 6, 100 3, 120 7, 140 4, jump 200 0, 210 0, 200 0, 210 0, 220 0, 210 0, "
+    + "220 0, 230 0, 220 0, 230 0, 240 0"
+  limits = Limits { ..thinning(5), max_nudge: 0 }
+  expect cleaned(design, limits)
+    == "jump 0 0, 0 0, 0 6, 0 12, 0 6, 0 0, 0 30, 1 0, 1 31, 2 27, 2 0, 2 32, 2 26, 2 19, 2 26, "
+      + "2 32, cut, jump 100 0, 100 0, 105 1, 110 2, 105 1, 100 0, 120 3, 140 0, 120 4, 100 1, "
+      + "120 5, 140 2, 120 6, 100 3, 120 7, 140 4, 135 5, 130 6, 135 5, 140 4, cut, jump 200 0, "
+      + "200 0, 205 0, 210 0, 205 0, 200 0, 210 0, 200 0, 210 0, 220 0, 210 0, 220 0, 230 0, "
+      + "220 0, 230 0, 240 0, 235 0, 230 0, 235 0, 240 0, cut"
+}
+
+test "a gap of 0 turns thinning off" {
+  design = "0 0, 1 20, 2 0, 3 20, 4 0, 5 20, 6 0, 7 20"
+  limits = thinning(0)
+  expect cleaned(design, limits)
+    == "jump 0 0, 0 0, 0 5, 1 10, 0 5, 0 0, 1 20, 2 0, 3 20, 4 0, 5 20, 6 0, 7 20, 7 15, 7 10, "
+      + "7 15, 7 20, cut"
+}
+
+test "thinning never reaches across a cut, a color change or a jump" {
+  between = each("cut", "color gold", "jump 3 24", "jump 90 90, jump 3 20")
+  design = "0 0, 1 20, 2 0, 3 20, {between}, 4 0, 5 20, 6 0, 7 20"
+  expect cleaned(design, thinning(10)) == cleaned(design)
+}
+
+test "thinning reaches across a jump that's only tiny once the run's end has merged" {
+  expect cleaned("0 0, 0 30, 2 0, 2 30, 5 29, jump -1 29, 4 0, 4 30", thinning(4))
+    == cleaned("0 0, 0 30, 4 0, 4 30")
+}
+
+test "a dropped hole doesn't crowd a spot" {
+  design = "0 0, 0 30" + ", 1 0, 1 30".repeat(20) + ", 4 0, 4 30"
+  expect cleaned(design, thinning(4)) == cleaned("0 0, 0 30, 4 0, 4 30")
+}
+
 // Generated designs mix tiny moves with long ones, so that clusters and short jumps are common.
 type Twitch = Int where -5 <= it <= 5
 type Small = Int where 0 <= it <= 6
@@ -173,6 +255,7 @@ fn Choices.limits(self) -> Limits {
     crowd_radius: @radius,
     crowd_holes: 1 + @holes,
     max_nudge: @nudge,
+    row_gap: 0,
   }
 }
 

@@ -22,6 +22,7 @@ pub data Limits {
   crowd_radius: Length,
   crowd_holes: HoleCount,
   max_nudge: Nudge,
+  row_gap: RowGap,
 } where lock_stitch <= max_stitch and max_jump <= max_stitch and 2 * min_stitch + 2 <= max_stitch
 
 // How far an uncut thread may go from one hole to the next.
@@ -37,4 +38,5 @@ pub const defaults = Limits {
   crowd_radius: 2,
   crowd_holes: 3,
   max_nudge: 3,
+  row_gap: 0,
 }

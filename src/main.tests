@@ -57,6 +57,25 @@ test "the options say when a spot is crowded, and how far a hole may move" with 
   })
 }
 
+const satin = "stitch 0 0\nstitch 1 20\nstitch 2 0\nstitch 3 20\nstitch 4 0\nstitch 5 20\n"
+
+test "--row-gap turns thinning on" with scenarios {
+  (arguments, is_thinned) =
+    each(("", false), ("--row-gap 0", false), ("--row-gap 4", true), ("--row-gap 100", true))
+  with_tool(() => {
+    output = run_command(arguments, input: satin).stdout
+    expect output.contains("stitch 1 20\nstitch 4 0\n") == is_thinned
+  })
+}
+
+test "--row-gap has to be a whole number from 0 to 100" with scenarios {
+  gap = each("101", "-1", "2.5", "five", "")
+  with_tool(() => {
+    refused = run_command("--row-gap {gap}", input: "stitch 0 0\n")
+    expect refused.exit_code == 2 and refused.stdout == "" and refused.stderr.contains("--row-gap")
+  })
+}
+
 test "a bad line stops the run, and is named by its number" with scenarios {
   with_tool(() => {
     expect run_command("", input: "color red\n\nsew 1 2\ncolor blue\n") == CommandResult {

@@ -32,8 +32,23 @@ pub fn Thinner.new(start: Point, gap: RowGap, shortest: Minimum) -> Thinner {
   Thinner { gap, shortest, held: [start] }
 }
 
-// Returns the holes to keep that this one settles.
-pub fn Thinner.add(edit self, hole: Point) -> List<Point> {
+// The last hole that was added.
+pub fn Thinner.last(self) -> Point { @held[@held.size - 1] }
+
+// Returns the holes to keep that these settle.
+pub fn Thinner.add_all(edit self, holes: [Point]) -> List<Point> {
+  var settled = List<Point>()
+  for hole in holes { settled.append(@add(hole)) }
+  settled
+}
+
+// Returns the rest of the holes to keep.
+pub fn Thinner.finish(edit self) -> List<Point> {
+  settled = @end_row()
+  settled + @keep_all()
+}
+
+fn Thinner.add(edit self, hole: Point) -> List<Point> {
   var settled = List<Point>()
   if @held.last_items(2) is [before, last] and last.is_sharp_turn(before, hole) {
     settled = @end_row()
@@ -44,12 +59,6 @@ pub fn Thinner.add(edit self, hole: Point) -> List<Point> {
 
   @held.push(hole)
   settled
-}
-
-// Returns the rest of the holes to keep.
-pub fn Thinner.finish(edit self) -> List<Point> {
-  settled = @end_row()
-  settled + @keep_all()
 }
 
 fn Thinner.open_row(self) -> [Point] { @held[(@ends.last() else 0)..] }
