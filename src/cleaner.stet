@@ -9,13 +9,14 @@ import ./merge { Merger }
 import ./moves { Move }
 import ./needle { Needle }
 import ./rules { Design, Machine, Mark, is_tiny, read_design, replay }
-import ./thin { Thinner }
+import ./thin { Tally, Thinner }
 
 type Planned { hole: Point, by_jump: Bool }
 
 pub type Cleaner {
   needle: Needle,
   pub readonly given: ProofOnly<List<Move>> = proof_only([]),  // Every move that was added.
+  pub readonly tally: Tally = Tally {},  // What thinning dropped from the runs that have ended.
   position: Point? = none,  // Where the design's last stitch or jump ended.
   run: Merger? = none,  // The sewing since the last jump or cut.
   thinner: Thinner? = none,  // The same run's merged holes, if thinning is on.
@@ -192,6 +193,7 @@ fn Cleaner.thin(edit self, holes: [Point]) {
 fn Cleaner.end_thinning(edit self) {
   var thinner = @thinner.take() else return
   @sew_through(thinner.finish())
+  @tally.add(thinner.tally)
 }
 
 fn Cleaner.sew_through(edit self, holes: [Point]) {

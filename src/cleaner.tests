@@ -1,18 +1,23 @@
 import ./limits { RowGap, defaults }
 
-fn clean(design: [Move], limits: Limits) -> List<Move> {
+fn clean_and_count(design: [Move], limits: Limits) -> (List<Move>, Tally) {
   var cleaner = Cleaner(limits), output = List<Move>()
   for move in design { output.append(cleaner.add(move)) }
-  output + cleaner.finish()
+  output.append(cleaner.finish())
+  (output, cleaner.tally)
 }
 
-// Cleans moves that are separated by commas, where "3 4" is short for "stitch 3 4".
-fn cleaned(design: Str, limits: Limits = defaults) -> Text {
-  parsed = design.split_text(", ").filter_map(line => {
+fn clean(design: [Move], limits: Limits) -> List<Move> { clean_and_count(design, limits).0 }
+
+// Reads moves that are separated by commas, where "3 4" is short for "stitch 3 4".
+fn parsed(design: Str) -> List<Move> {
+  design.split_text(", ").filter_map(line => {
     moves.parse(if line[0].is_letter() { "{line}" } else { "stitch {line}" })
   })
+}
 
-  clean(parsed, limits).map(move => move.line().replace("stitch ", "")).join(", ")
+fn cleaned(design: Str, limits: Limits = defaults) -> Text {
+  clean(parsed(design), limits).map(move => move.line().replace("stitch ", "")).join(", ")
 }
 
 // A stitch from 0 0 to 14 0, with its locks and its cut.
@@ -124,6 +129,7 @@ fn thinning(row_gap: RowGap) -> Limits { Limits { ..defaults, row_gap } }
 test "a tight satin is thinned" {
   design = "0 0, 1 20, 2 0, 3 20, 4 0, 5 20, 6 0, 7 20, 8 0, 9 20, 10 0, 11 20, 12 0, 13 20"
   limits = thinning(6)
+  expect clean_and_count(parsed(design), limits).1 == Tally { rows: 8, holes: 8 }
   expect cleaned(design, limits)
     == "jump 0 0, 0 0, 0 5, 1 10, 0 5, 0 0, 1 20, 6 0, 7 20, 12 0, 13 20, 13 15, 13 10, 13 15, "
       + "13 20, cut"
@@ -133,6 +139,7 @@ test "a fill is thinned once its tiny turns are merged" {
   design = "color navy, jump 0 0, 20 0, 40 0, 60 0, 61 1, 45 1, 25 1, 1 1, 2 2, 20 2, 40 2, 62 2, "
     + "63 3, 45 3, 25 3, 3 3, 4 4, 20 4, 40 4, 64 4"
   limits = thinning(5)
+  expect clean_and_count(parsed(design), limits).1 == Tally { rows: 2, holes: 6 }
   expect cleaned(design, limits)
     == "color navy, jump 0 0, 0 0, 7 0, 13 0, 7 0, 0 0, 20 0, 40 0, 61 1, 45 3, 25 3, 3 3, "
       + "20 4, 40 4, 64 4, 58 4, 52 4, 58 4, 64 4, cut"
@@ -141,6 +148,7 @@ test "a fill is thinned once its tiny turns are merged" {
 test "a point in an edge is kept, and each run is thinned by itself" {
   design = "0 0, 1 20, 2 0, 3 23, 4 0, 5 20, jump 100 0, 101 20, 102 0, 103 22, 104 0, 105 20"
   limits = thinning(4)
+  expect clean_and_count(parsed(design), limits).1 == Tally { rows: 2, holes: 2 }
   expect cleaned(design, limits)
     == "jump 0 0, 0 0, 0 5, 1 10, 0 5, 0 0, 1 20, 2 0, 3 23, 4 0, 5 20, 5 15, 5 10, 5 15, 5 20, "
       + "cut, jump 100 0, 100 0, 100 5, 101 10, 100 5, 100 0, 101 20, 104 0, 105 20, 105 15, "
@@ -150,6 +158,7 @@ test "a point in an edge is kept, and each run is thinned by itself" {
 test "a new stitch that's too long is divided" {
   design = "0 0, 0 70, 2 0, 2 70, 4 0, 4 70"
   limits = thinning(4)
+  expect clean_and_count(parsed(design), limits).1 == Tally { rows: 2, holes: 2 }
   expect cleaned(design, limits)
     == "jump 0 0, 0 0, 0 7, 0 14, 0 7, 0 0, 0 70, 2 35, 4 0, 4 70, 4 63, 4 56, 4 63, 4 70, cut"
 }
@@ -158,6 +167,7 @@ test "thinning stops at a short jump, but not at a tiny one" {
   design = "color red, 0 0, 1 20, 2 0, 3 20, jump 4 0, 5 20, 6 0, 7 20, color gold, jump 100 0, "
     + "101 20, 102 0, jump 102 1, 103 20, 104 0, 105 20"
   limits = Limits { ..thinning(5), max_nudge: 0 }
+  expect clean_and_count(parsed(design), limits).1 == Tally { rows: 2, holes: 2 }
   expect cleaned(design, limits)
     == "color red, jump 0 0, 0 0, 0 5, 1 10, 0 5, 0 0, 1 20, 2 0, 3 20, jump 4 0, 4 0, 5 20, "
       + "6 0, 7 20, 7 15, 7 10, 7 15, 7 20, cut, color gold, jump 100 0, 100 0, 100 5, 101 10, "
@@ -169,6 +179,7 @@ test "thinning leaves no tiny stitch, and spares curved rows and a triple line" 
     + "140 2, 120 6, 100 3, 120 7, 140 4, jump 200 0, 210 0, 200 0, 210 0, 220 0, 210 0, "
     + "220 0, 230 0, 220 0, 230 0, 240 0"
   limits = Limits { ..thinning(5), max_nudge: 0 }
+  expect clean_and_count(parsed(design), limits).1 == Tally { rows: 0, holes: 0 }
   expect cleaned(design, limits)
     == "jump 0 0, 0 0, 0 6, 0 12, 0 6, 0 0, 0 30, 1 0, 1 31, 2 27, 2 0, 2 32, 2 26, 2 19, 2 26, "
       + "2 32, cut, jump 100 0, 100 0, 105 1, 110 2, 105 1, 100 0, 120 3, 140 0, 120 4, 100 1, "
@@ -180,6 +191,7 @@ test "thinning leaves no tiny stitch, and spares curved rows and a triple line" 
 test "a gap of 0 turns thinning off" {
   design = "0 0, 1 20, 2 0, 3 20, 4 0, 5 20, 6 0, 7 20"
   limits = thinning(0)
+  expect clean_and_count(parsed(design), limits).1 == Tally { rows: 0, holes: 0 }
   expect cleaned(design, limits)
     == "jump 0 0, 0 0, 0 5, 1 10, 0 5, 0 0, 1 20, 2 0, 3 20, 4 0, 5 20, 6 0, 7 20, 7 15, 7 10, "
       + "7 15, 7 20, cut"

@@ -89,5 +89,10 @@ fn main() -> u8 {
     }
   }
 
+  // The count only follows output that's all been written. If some was lost, the exit code is 101.
+  if options.row_gap > 0 and Stdout.flush() is :done {
+    io.print_error("thinned: rows={cleaner.tally.rows} holes={cleaner.tally.holes}")
+  }
+
   0
 }

@@ -68,6 +68,27 @@ test "--row-gap turns thinning on" with scenarios {
   })
 }
 
+test "with thinning on, a run that succeeds ends with a count for the whole design" with scenarios {
+  with_tool(() => {
+    twice = run_command("--row-gap 4", input: "{satin}color gold\njump 0 0\n{satin}")
+    expect twice.exit_code == 0 and twice.stderr == "thinned: rows=4 holes=4\n"
+    expect run_command("--row-gap 4", input: "")
+      == CommandResult { stderr: "thinned: rows=0 holes=0\n" }
+    expect run_command("--row-gap 0", input: satin).stderr == ""
+  })
+}
+
+test "a run that fails gives no count" with scenarios {
+  with_tool(() => {
+    refused = run_command("--row-gap 4", input: "{satin}cut\nsew\n")
+    expect refused.exit_code == 1 and not refused.stderr.contains("thinned")
+
+    process = start_command("in --row-gap 4")
+    process.close_output()
+    expect process.wait_for_exit(1m) == 141 and process.stderr() == ""
+  })
+}
+
 test "--row-gap has to be a whole number from 0 to 100" with scenarios {
   gap = each("101", "-1", "2.5", "five", "")
   with_tool(() => {
