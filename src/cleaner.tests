@@ -1,4 +1,5 @@
 import ./limits { RowGap, defaults }
+import ./thin_model { Patch, split_rows }
 
 fn clean_and_count(design: [Move], limits: Limits) -> (List<Move>, Tally) {
   var cleaner = Cleaner(limits), output = List<Move>()
@@ -226,8 +227,8 @@ fn moved(from: Point, offset: Offset) -> Point {
   }
 }
 
-fn design_of(steps: [Step]) -> List<Move> {
-  var design = List<Move>(), at = Point(0, 0)
+fn design_of(steps: [Step], start: Point = Point(0, 0)) -> List<Move> {
+  var design = List<Move>(), at = start
   for step in steps {
     match step {
       :stitches(offsets) => for offset in offsets {
@@ -317,16 +318,18 @@ fn check_machine_rules(output: [Move], limits: Limits) {
   expect holes.is_empty()
 }
 
-test "any design comes out safe, in its own colors, and ends in place" (
-  steps: List<Step>,
-  choices: Choices,
-) {
-  design = design_of(steps)
-  limits = each(defaults, choices.limits())
+fn check_safety(design: [Move], limits: Limits) {
   output = clean(design, limits)
   check_machine_rules(output, limits)
   expect output.filter(move => move is :color(_)) == design.filter(move => move is :color(_))
   expect output.filter_map(destination).last() == design.filter_map(destination).last()
+}
+
+test "any design comes out safe, in its own colors, and ends in place" (
+  steps: List<Step>,
+  choices: Choices,
+) {
+  check_safety(design_of(steps), each(defaults, choices.limits()))
 }
 
 // The two ends of each stitch.
@@ -475,9 +478,12 @@ test "nothing is tiny, but for a lock that's nearly as long as it may be" (
   steps: List<Step>,
   choices: Choices,
 ) {
-  limits = each(defaults, choices.limits())
+  check_nothing_is_tiny(design_of(steps), each(defaults, choices.limits()))
+}
+
+fn check_nothing_is_tiny(design: [Move], limits: Limits) {
   shortest = F64(limits.min_stitch)
-  holes = holes_of(clean(design_of(steps), limits), limits)
+  holes = holes_of(clean(design, limits), limits)
   for hole in holes {
     if hole.from is some(from) { expect distance(from, hole.at) >= shortest }
 
@@ -548,4 +554,51 @@ test "a satin column is eased, with more holes than are remembered" {
 test "both ends of a short jump are eased" {
   dash = [Move.jump(Point(0, 0)), Move.stitch(Point(28, 0))]
   check_easing(List.filled_by(40, i => dash[i % 2]), defaults)
+}
+
+fn stitches(holes: [Point]) -> List<Move> { holes.map(hole => Move.stitch(hole)) }
+
+test "with thinning on, a patch comes out safe whatever interrupts it" (
+  patch: Patch,
+  interruptions: List<(u8, Step)>,
+  choices: Choices,
+  gap: Small,
+) {
+  var design = stitches(patch.run(1))
+  for (place, step) in interruptions {
+    at = Int(place) % design.size
+    inserted = design_of([step], destination(design[at]) else Point(0, 0))
+    design = design[..at + 1] + inserted + design[at + 1..]
+  }
+
+  limits = Limits { ..each(defaults, choices.limits()), row_gap: 1 + 2 * gap }
+  check_safety(design, limits)
+  check_nothing_is_tiny(design, limits)
+}
+
+fn merged(run: [Point], limits: Limits) -> List<Point> {
+  var merger = Merger(run[0], limits.min_stitch), holes: List<Point> = [run[0]]
+  for hole in run[1..] { holes.append(merger.add(hole)) }
+  holes + merger.finish()
+}
+
+test "thinned patches are sewn just as if the design had only their kept rows" (
+  patches: (Patch, Patch),
+  choices: Choices,
+  gap: Small,
+) {
+  (limits, row_gap) = (each(defaults, choices.limits()), 1 + 2 * gap)
+  var design = List<Move>(), sparse = List<Move>(), tally = Tally {}
+  for patch in [patches.0, patches.1] {
+    run = patch.run(1)
+    (kept, dropped) = split_rows(merged(run, limits), row_gap, limits.min_stitch)
+    start: List<Move> = [:jump(run[0]), :stitch(run[0])]
+    end: List<Move> = [:cut, :jump(run[run.size - 1])]
+    design += start + stitches(run[1..]) + end
+    sparse += start + stitches(kept.flat_map(row => row.holes)) + end
+    tally.rows += dropped.size
+    tally.holes += dropped.sum(row => row.holes.size)
+  }
+
+  expect clean_and_count(design, Limits { ..limits, row_gap }) == (clean(sparse, limits), tally)
 }

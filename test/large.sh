@@ -1,5 +1,5 @@
 #!/bin/sh
-# Runs a long design and the longest possible stitch through the built program, $PROGRAM.
+# Runs long designs and the longest possible stitch through the built program, $PROGRAM.
 set -eu
 
 # Checks the printed stream in the file out: no stitch is over $1 or under $2, and every thread is
@@ -42,3 +42,24 @@ printf 'stitch -1000000 -1000000\nstitch 1000000 1000000\n' > design
 "$PROGRAM" design --min-stitch 1 --max-stitch 4 --lock-stitch 2 > out
 check_output 4 1
 grep -qx 'stitch 1000000 1000000' out
+
+# One run of satin, in which the gap takes in three rows of each direction, and so two of them go.
+awk 'BEGIN { for (i = 0; i < 600002; i++) print "stitch", i, i % 2 * 20 }' > design
+"$PROGRAM" design --row-gap 6 > out 2> count
+check_output 70 4
+[ "$(cat count)" = "thinned: rows=400000 holes=400000" ]
+
+# One row across the whole grid. The count comes after the last move.
+awk 'BEGIN { for (x = -1000000; x <= 1000000; x += 4) print "stitch", x, 0 }' > design
+"$PROGRAM" design > expected
+echo "thinned: rows=0 holes=0" >> expected
+"$PROGRAM" design --row-gap 100 > out 2>&1
+cmp expected out
+
+# The longest possible rows.
+awk 'BEGIN {
+  for (i = 0; i < 3; i++) print "stitch", i - 1000000, -1000000 "\nstitch", 999998 + i, 1000000
+}' > design
+"$PROGRAM" design --row-gap 2 > out 2> count
+check_output 70 4
+[ "$(cat count)" = "thinned: rows=2 holes=2" ]
