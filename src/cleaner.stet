@@ -16,6 +16,7 @@ type Planned { hole: Point, by_jump: Bool }
 pub type Cleaner {
   needle: Needle,
   pub readonly given: ProofOnly<List<Move>> = proof_only([]),  // Every move that was added.
+  dropped: ProofOnly<List<Mark>> = proof_only([]),  // The holes that `tally` counts.
   pub readonly tally: Tally = Tally {},  // What thinning dropped from the runs that have ended.
   position: Point? = none,  // Where the design's last stitch or jump ended.
   run: Merger? = none,  // The sewing since the last jump or cut.
@@ -115,7 +116,7 @@ fn Cleaner.jump(edit self, to: Point) {
 fn Cleaner.cut(edit self) {
   proved require @is_in_step()
   claim @continues(old self) and @run is none and @planned is none and @needle.hole() is none
-  claim @loses_none(old self)
+  claim @thinner is none and @loses_none(old self)
   claim if @position is some(at) { @needle.output.machine().at == at }
 
   @end_merging()
@@ -126,7 +127,7 @@ fn Cleaner.cut(edit self) {
 
 fn Cleaner.end_thread(edit self) {
   proved require @can_sew_planned()
-  claim @continues(old self) and identical(@run, old @run)
+  claim @continues(old self) and @has_same_run(old self)
   claim @planned is none and @needle.hole() is none
 
   @sew_planned(none)
@@ -164,14 +165,14 @@ fn Cleaner.last_merged(self) -> Point? { @thinner?.last() else @planned?.hole }
 
 fn Cleaner.end_merging(edit self) {
   proved require @is_in_step()
-  claim @continues(old self) and @run is none
+  claim @continues(old self) and @run is none and @follows_thinner()
   claim if @planned is none { @needle.hole() is none }
   claim @loses_none(old self)
 
   var run = @run.take() else return
   spec held = run.held
   @thin(run.finish())
-  prove every hole in held { @covers(@mark(hole)) }
+  prove every hole in held { @has_taken(hole) }
 }
 
 fn Cleaner.merge(edit self, hole: Point) {
@@ -185,21 +186,39 @@ fn Cleaner.merge(edit self, hole: Point) {
 }
 
 fn Cleaner.thin(edit self, holes: [Point]) {
+  proved require @can_sew_planned() and @follows_thinner()
+  proved require @last_merged() is some(from) and is_spaced(from, holes, @limits().min_stitch)
+  claim @continues(old self) and identical(@run, old @run) and @follows_thinner()
+  claim @last_merged() == (holes.last() else (old self).last_merged())
+  claim if old @thinner is some(before) {
+    @thinner is some(after) and after.given == before.given + holes
+  } else {
+    every hole in holes { @covers_around(hole) }
+  }
+
   edit thinner = @thinner else return @sew_through(holes)
   kept = thinner.add_all(holes)
   @sew_through(kept)
 }
 
 fn Cleaner.end_thinning(edit self) {
+  proved require @can_sew_planned() and @follows_thinner()
+  claim @continues(old self) and identical(@run, old @run) and @thinner is none
+  claim @planned?.hole == (old self).last_merged() and @loses_none(old self)
+
   var thinner = @thinner.take() else return
   @sew_through(thinner.finish())
   @tally.add(thinner.tally)
+  @dropped = proof_only(@dropped + thinner.dropped_holes().map(hole => @mark(hole)))
+  prove every hole in thinner.dropped_holes() { @dropped.has(@mark(hole)) }
+  prove every hole in thinner.dropped_holes() { @covers_around(hole) }
+  prove every hole in thinner.kept { @covers_around(hole) }
 }
 
 fn Cleaner.sew_through(edit self, holes: [Point]) {
   proved require @can_sew_planned()
   proved require @planned is some(planned) and is_spaced(planned.hole, holes, @limits().min_stitch)
-  claim @continues(old self) and identical(@run, old @run)
+  claim @continues(old self) and @has_same_run(old self)
   claim @planned?.hole == (holes.last() else (old @planned)?.hole)
   claim every hole in holes { @covers_around(hole) }
 
@@ -213,7 +232,7 @@ fn Cleaner.sew_through(edit self, holes: [Point]) {
 fn Cleaner.sew_to(edit self, to: Point) {
   proved require @can_sew_planned()
   proved require @planned is some(planned) and not is_tiny(planned.hole, to, @limits())
-  claim @continues(old self) and identical(@run, old @run) and @planned?.hole == to
+  claim @continues(old self) and @has_same_run(old self) and @planned?.hole == to
 
   from = @planned?.hole else panic("a run starts with a hole")
   ends = divide(from, to, @limits().max_stitch)
@@ -228,7 +247,7 @@ fn Cleaner.plan(edit self, next: Planned) {
     @needle.hole() is none
   }
 
-  claim @continues(old self) and identical(@run, old @run) and @planned == next
+  claim @continues(old self) and @has_same_run(old self) and @planned == next
 
   @sew_planned(Link { hole: next.hole, longest: @limits().reach(next.by_jump) })
   @planned = next
@@ -236,7 +255,7 @@ fn Cleaner.plan(edit self, next: Planned) {
 
 fn Cleaner.sew_planned(edit self, after: Link?) {
   proved require @can_sew_planned()
-  claim @continues(old self) and identical(@run, old @run) and @planned is none
+  claim @continues(old self) and @has_same_run(old self) and @planned is none
   claim if old @planned is some(was) {
     @needle.hole() is some(sewn) and (sewn == was.hole or suits(after, sewn, @limits()))
   } else {
@@ -257,11 +276,19 @@ fn Cleaner.sew_planned(edit self, after: Link?) {
   if before is none { @needle.enter(place) } else { @needle.stitch(place, planned.by_jump) }
 }
 
-// All of the design is sewn, the thread is cut, and the needle is exactly where the design's is.
+// All of the design is sewn or thinned out, the thread is cut, and the needle is exactly where the
+// design's is.
 pub spec fn Cleaner.has_caught_up(self) -> Bool {
   @machine().holes.size == 0
     and (@design().at is none or @machine().at == @design().at)
-    and every mark in @design().marks { @machine().has_sewn(mark, @limits()) }
+    and every mark in @design().marks { @machine().has_sewn(mark, @limits()) or @has_dropped(mark) }
+}
+
+// Thinning is on, and this is a hole of a dropped row, or is near enough to have merged into one.
+pub spec fn Cleaner.has_dropped(self, mark: Mark) -> Bool {
+  @limits().row_gap > 0 and any hole in @dropped {
+    hole.layer == mark.layer and is_tiny(hole.at, mark.at, @limits())
+  }
 }
 
 // This holds between moves. It isn't a claim on the type, since the helpers above break it as they
@@ -278,10 +305,15 @@ pub spec fn Cleaner.is_ready(self) -> Bool {
 
 spec fn Cleaner.mark(self, at: Point) -> Mark { @needle.output.machine().mark(at) }
 
-// It's been sewn, or it will be once the planned hole is.
+// It's been sewn or dropped, or it will be sewn once the planned hole is.
 spec fn Cleaner.covers(self, mark: Mark) -> Bool {
   @needle.output.machine().has_sewn(mark, @limits())
+    or @has_dropped(mark)
     or (mark == @mark(mark.at) and @is_tiny_step(mark.at))
+}
+
+spec fn Cleaner.has_reached_thinner(self, near: Point) -> Bool {
+  @thinner is some(thinner) and any hole in thinner.given { is_tiny(hole, near, @limits()) }
 }
 
 spec fn Cleaner.covers_around(self, hole: Point) -> Bool {
@@ -290,9 +322,10 @@ spec fn Cleaner.covers_around(self, hole: Point) -> Bool {
   }
 }
 
-// It's waiting to be merged.
+// It's waiting to be merged, or its run is still being thinned.
 spec fn Cleaner.holds(self, mark: Mark) -> Bool {
-  mark == @mark(mark.at) and @run is some(run) and run.held.has(mark.at)
+  mark == @mark(mark.at)
+    and ((@run is some(run) and run.held.has(mark.at)) or @has_reached_thinner(mark.at))
 }
 
 spec fn Cleaner.has_taken(self, hole: Point) -> Bool { @covers(@mark(hole)) or @holds(@mark(hole)) }
@@ -305,7 +338,7 @@ spec fn Cleaner.loses_none(self, before: Cleaner) -> Bool {
 
 // Each stage has got as far as the one before it says.
 spec fn Cleaner.is_in_step(self) -> Bool {
-  run = @run else return @planned is none and @needle.hole() is none
+  run = @run else return @thinner is none and @planned is none and @needle.hole() is none
   @is_merging()
     and @has_taken(run.last)
     and @can_sew_planned()
@@ -314,7 +347,20 @@ spec fn Cleaner.is_in_step(self) -> Bool {
 }
 
 spec fn Cleaner.is_merging(self) -> Bool {
-  @run is some(run) and run.shortest == @limits().min_stitch and @last_merged() == run.kept
+  @run is some(run)
+    and run.shortest == @limits().min_stitch
+    and @last_merged() == run.kept
+    and @follows_thinner()
+}
+
+// If there's a thinner, all that it has kept has been passed on.
+spec fn Cleaner.follows_thinner(self) -> Bool {
+  thinner = @thinner else return true
+  thinner.gap == @limits().row_gap
+    and thinner.gap > 0
+    and thinner.shortest == @limits().min_stitch
+    and @planned?.hole == thinner.kept.last()
+    and every hole in thinner.kept { @covers_around(hole) }
 }
 
 spec fn Cleaner.can_sew_planned(self) -> Bool {
@@ -329,6 +375,10 @@ spec fn Cleaner.is_tiny_step(self, hole: Point) -> Bool {
 
 spec fn Planned.can_follow(self, from: Point, limits: Limits) -> Bool {
   spans_at_most(from, @hole, limits.reach(@by_jump)) and not is_tiny(from, @hole, limits)
+}
+
+spec fn Cleaner.has_same_run(self, before: Cleaner) -> Bool {
+  identical(@run, before.run) and identical(@thinner, before.thinner)
 }
 
 // What every helper preserves.

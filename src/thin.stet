@@ -2,7 +2,7 @@
 //
 // A drop needs five plain rows together, so a row that isn't plain settles all of those before it.
 // Only plain rows are held, and at most four of those, along with the row that's still open.
-import ./grid { Point }
+import ./grid { Point, is_spaced, spans_under }
 import ./limits { Minimum, RowGap }
 
 const max_row_stitches = 100
@@ -18,18 +18,34 @@ pub fn Tally.add(edit self, other: Tally) {
   @holes = @holes.checked_add(other.holes) else panic("no design has that many holes")
 }
 
+pub spec data DroppedRow { holes: List<Point> }
+
 pub type Thinner {
   pub readonly tally: Tally = Tally {},
-  gap: RowGap,
-  shortest: Minimum,
+  pub readonly gap: RowGap,
+  pub readonly shortest: Minimum,
+  pub readonly given: ProofOnly<List<Point>>,  // The start, and every hole that was added.
+  pub readonly kept: ProofOnly<List<Point>>,   // The start, and every hole that was returned.
+  pub readonly dropped: ProofOnly<List<DroppedRow>> = proof_only([]),
   held: List<Point>,          // The last hole that was kept, and then those that aren't settled.
   ends: List<Int> = [],       // Where in `held` each row ends, but for the open one.
   is_overlong: Bool = false,  // The open row has too many stitches, so its start isn't held.
 }
+  claim @held.size > 0 and @kept.last() == @held.first() and @given.last() == @held.last()
+  claim every i in 1..@held.size { not spans_under(@held[i - 1], @held[i], @shortest) }
+  claim every end in @ends { 0 < end < @held.size }
+  claim every i in 1..@ends.size { @ends[i - 1] < @ends[i] }
+
+  // A hole only goes missing as part of a dropped row.
+  claim every hole in @given {
+    @kept.has(hole) or @held.has(hole) or @dropped_holes().has(hole)
+  }
+
+pub spec fn Thinner.dropped_holes(self) -> [Point] { @dropped.flat_map(row => row.holes) }
 
 // The caller sews `start`, which is always kept.
 pub fn Thinner.new(start: Point, gap: RowGap, shortest: Minimum) -> Thinner {
-  Thinner { gap, shortest, held: [start] }
+  Thinner { gap, shortest, given: proof_only([start]), kept: proof_only([start]), held: [start] }
 }
 
 // The last hole that was added.
@@ -37,18 +53,33 @@ pub fn Thinner.last(self) -> Point { @held[@held.size - 1] }
 
 // Returns the holes to keep that these settle.
 pub fn Thinner.add_all(edit self, holes: [Point]) -> List<Point> {
+  proved require is_spaced(@last(), holes, @shortest)
+  claim @given == old @given + holes and @has_settled(result, old self)
+
   var settled = List<Point>()
-  for hole in holes { settled.append(@add(hole)) }
+  for done, hole in holes {
+    invariant @given == old @given + holes[..done] and @has_settled(settled, old self)
+
+    settled.append(@add(hole))
+  }
+
   settled
 }
 
 // Returns the rest of the holes to keep.
 pub fn Thinner.finish(edit self) -> List<Point> {
+  claim @given == old @given and @has_settled(result, old self)
+  claim @kept.last() == @given.last()
+  claim every hole in @given { @kept.has(hole) or @dropped_holes().has(hole) }
+
   settled = @end_row()
   settled + @keep_all()
 }
 
 fn Thinner.add(edit self, hole: Point) -> List<Point> {
+  proved require not spans_under(@last(), hole, @shortest)
+  claim @given == old @given + [hole] and @has_settled(result, old self)
+
   var settled = List<Point>()
   if @held.last_items(2) is [before, last] and last.is_sharp_turn(before, hole) {
     settled = @end_row()
@@ -58,47 +89,78 @@ fn Thinner.add(edit self, hole: Point) -> List<Point> {
   }
 
   @held.push(hole)
+  @given = proof_only(@given + [hole])
   settled
 }
 
 fn Thinner.open_row(self) -> [Point] { @held[(@ends.last() else 0)..] }
 
+fn Thinner.end(self, row: Int) -> Point {
+  require 0 <= row < @ends.size
+
+  @held[@ends[row]]
+}
+
 fn Thinner.end_row(edit self) -> List<Point> {
+  claim @given == old @given and @has_settled(result, old self)
+
   was_overlong = replace(edit @is_overlong, false)
   if was_overlong or not is_straight(@open_row()) { return @keep_all() }
 
-  f = @held.size - 1
-  [b, c, d, e] = @ends else {
-    @ends.push(f)
-    return []
-  }
+  @ends.push(@held.size - 1)
+  if @ends.size != 5 { return [] }
+  if not @can_drop() { return @keep_first_row() }
 
-  if not @can_drop(b, c, d, e, f) {
-    settled = copy @held[1..b + 1]
-    @held.remove_range(0, b)
-    @ends = [c - b, d - b, e - b, f - b]
-    return settled
-  }
-
-  @tally.add(Tally { rows: 2, holes: d - b })
-  @held.remove_range(b + 1, d + 1)
-  @ends = [b, e - (d - b), f - (d - b)]
+  @drop_rows()
   []
 }
 
-fn Thinner.keep_all(edit self) -> List<Point> {
-  settled = copy @held[1..]
-  @held.remove_range(0, settled.size)
-  @ends.clear()
+// Whether the second and third of the five held rows can go.
+fn Thinner.can_drop(self) -> Bool {
+  proved require @ends.size == 5
+
+  (a, b, c, d, e, f) = (@held[0], @end(0), @end(1), @end(2), @end(3), @end(4))
+  are_close = [c, d, e, f].all(end => end.is_near_line(@gap, a, b))
+  are_side_by_side =
+    [c, e].all(end => end.is_within(3 * @gap, a)) and [d, f].all(end => end.is_within(3 * @gap, b))
+  has_even_edges = c.is_near_segment(max_bend, a, e) and d.is_near_segment(max_bend, b, f)
+  would_be_tiny = b.is_closer_than(@shortest, @held[@ends[2] + 1])
+  are_close and are_side_by_side and has_even_edges and not would_be_tiny
+}
+
+// Drops the second and third rows, so that the fourth starts where the first ends.
+fn Thinner.drop_rows(edit self) {
+  proved require @ends.size == 5 and @can_drop()
+  claim @given == old @given and @has_settled([], old self)
+
+  count = @ends[2] - @ends[0]
+  @dropped = proof_only(@dropped + [@dropped_row(1), @dropped_row(2)])
+  @tally.add(Tally { rows: 2, holes: count })
+  @held.remove_range(@ends[0] + 1, @ends[2] + 1)
+  @ends = [@ends[0], @ends[3] - count, @ends[4] - count]
+}
+
+fn Thinner.keep_first_row(edit self) -> List<Point> {
+  proved require @ends.size == 5
+  claim @given == old @given and @has_settled(result, old self)
+
+  count = @ends[0]
+  settled = copy @held[1..count + 1]
+  @kept = proof_only(@kept + settled)
+  @held.remove_range(0, count)
+  @ends = @ends[1..].map(end => end - count)
   settled
 }
 
-// Whether the second and third can go, of the five rows that end at these places in `held`.
-fn Thinner.can_drop(self, b: Int, c: Int, d: Int, e: Int, f: Int) -> Bool {
-  require 0 < b < c < d < e < f < @held.size
+fn Thinner.keep_all(edit self) -> List<Point> {
+  claim @given == old @given and @has_settled(result, old self)
+  claim @held.size == 1
 
-  are_packed([@held[0], @held[b], @held[c], @held[d], @held[e], @held[f]], @gap)
-    and not @held[b].is_closer_than(@shortest, @held[d + 1])
+  settled = copy @held[1..]
+  @kept = proof_only(@kept + settled)
+  @held.remove_range(0, settled.size)
+  @ends.clear()
+  settled
 }
 
 fn is_straight(row: [Point]) -> Bool {
@@ -108,11 +170,17 @@ fn is_straight(row: [Point]) -> Bool {
   start != end and row.all(hole => hole.is_near_segment(max_bend, start, end))
 }
 
-fn are_packed(ends: [Point; 6], gap: RowGap) -> Bool {
-  [a, b, c, d, e, f] = ends
-  are_close = [c, d, e, f].all(end => end.is_near_line(gap, a, b))
-  are_side_by_side =
-    [c, e].all(end => end.is_within(3 * gap, a)) and [d, f].all(end => end.is_within(3 * gap, b))
-  has_even_edges = c.is_near_segment(max_bend, a, e) and d.is_near_segment(max_bend, b, f)
-  are_close and are_side_by_side and has_even_edges
+// These holes have been kept since `before`, with no tiny stitch between them.
+pub spec fn Thinner.has_settled(self, holes: [Point], before: Thinner) -> Bool {
+  @gap == before.gap
+    and @shortest == before.shortest
+    and @kept == before.kept + holes
+    and before.kept.last() is some(from)
+    and is_spaced(from, holes, @shortest)
+}
+
+spec fn Thinner.dropped_row(self, row: Int) -> DroppedRow {
+  require 0 < row < @ends.size
+
+  DroppedRow { holes: @held[@ends[row - 1] + 1..@ends[row] + 1] }
 }
