@@ -64,6 +64,8 @@ pub fn Cleaner.add(edit self, move: Move) -> List<Move> {
     }
   }
 
+  prove @is_in_step()
+  prove every mark in (old self).design().marks { @covers(mark) or @holds(mark) }
   @given = proof_only(@given + [move])
   @needle.take_moves()
 }

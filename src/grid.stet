@@ -26,6 +26,13 @@ pub spec fn spans_under(from: Point, to: Point, length: Int) -> Bool {
   (to.x - from.x) * (to.x - from.x) + (to.y - from.y) * (to.y - from.y) < length * length
 }
 
+// The distance to the line is twice the area of the three points' triangle, over its base.
+pub spec fn lies_near_line(at: Point, start: Point, end: Point, length: Int) -> Bool {
+  (width, height) = (end.x - start.x, end.y - start.y)
+  twice_area = (at.x - start.x) * height - (at.y - start.y) * width
+  start != end and twice_area * twice_area <= length * length * (width * width + height * height)
+}
+
 // The stitches from `start` through these holes are each at least `length` long.
 pub spec fn is_spaced(start: Point, holes: [Point], length: Int) -> Bool {
   (holes.size == 0 or not spans_under(start, holes[0], length))
@@ -62,6 +69,8 @@ expect Point(3, 4).squared_distance_to_stitch(Point(0, 0), Point(0, 0)) == 25.0
 // Whether this is within `length` of the endless line through `start` and `end`. If those are the
 // same place there's no such line, and nothing is near it.
 pub fn Point.is_near_line(self, length: Length, start: Point, end: Point) -> Bool {
+  claim result == lies_near_line(self, start, end, length)
+
   across = i128((@x - start.x) * (end.y - start.y) - (@y - start.y) * (end.x - start.x))
   start != end and across * across <= i128(length * length) * start.squared_distance(end)
 }

@@ -1,5 +1,5 @@
 // The rules of NOTES.md, as a model of a machine that sews the output. Only claims use this.
-import ./grid { Point, spans_at_most, spans_under }
+import ./grid { Point, lies_near_line, spans_at_most, spans_under }
 import ./limits { Limits }
 import ./moves { Move }
 
@@ -123,4 +123,18 @@ pub spec fn is_small_stitch(from: Point, to: Point, limits: Limits) -> Bool {
 
 pub spec fn is_tiny(from: Point, to: Point, limits: Limits) -> Bool {
   spans_under(from, to, limits.min_stitch)
+}
+
+// A row that thinning dropped, and the ends of the kept row that stands in for it.
+pub spec data DroppedRow { start: Point, holes: List<Point>, beside: (Point, Point) }
+
+// Both of its ends are so near the kept row that no patch is bared.
+pub spec fn DroppedRow.is_covered(self, gap: Int) -> Bool {
+  @is_covered_at(@start, gap) and @holes.last() is some(end) and @is_covered_at(end, gap)
+}
+
+pub spec fn DroppedRow.is_covered_at(self, end: Point, gap: Int) -> Bool {
+  (from, to) = @beside
+  lies_near_line(end, from, to, gap)
+    and (spans_at_most(end, from, 3 * gap) or spans_at_most(end, to, 3 * gap))
 }

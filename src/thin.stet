@@ -2,8 +2,9 @@
 //
 // A drop needs five plain rows together, so a row that isn't plain settles all of those before it.
 // Only plain rows are held, and at most four of those, along with the row that's still open.
-import ./grid { Point, is_spaced, spans_under }
+import ./grid { Point, is_spaced, lies_near_line, spans_under }
 import ./limits { Minimum, RowGap }
+import ./rules { DroppedRow }
 
 const max_row_stitches = 100
 
@@ -17,8 +18,6 @@ pub fn Tally.add(edit self, other: Tally) {
   @rows = @rows.checked_add(other.rows) else panic("no design has that many rows")
   @holes = @holes.checked_add(other.holes) else panic("no design has that many holes")
 }
-
-pub spec data DroppedRow { holes: List<Point> }
 
 pub type Thinner {
   pub readonly tally: Tally = Tally {},
@@ -40,6 +39,18 @@ pub type Thinner {
   claim every hole in @given {
     @kept.has(hole) or @held.has(hole) or @dropped_holes().has(hole)
   }
+
+  // No hole is moved, and the first one stays.
+  claim every hole in @kept { @given.has(hole) }
+  claim every hole in @held { @given.has(hole) }
+  claim @kept.first() == @given.first()
+
+  // No patch is bared.
+  claim every row in @dropped {
+    row.is_covered(@gap) and @will_keep(row.beside.0) and @will_keep(row.beside.1)
+  }
+
+  claim @tally.rows == @dropped.size and @tally.holes == @dropped_holes().size
 
 pub spec fn Thinner.dropped_holes(self) -> [Point] { @dropped.flat_map(row => row.holes) }
 
@@ -71,6 +82,7 @@ pub fn Thinner.finish(edit self) -> List<Point> {
   claim @given == old @given and @has_settled(result, old self)
   claim @kept.last() == @given.last()
   claim every hole in @given { @kept.has(hole) or @dropped_holes().has(hole) }
+  claim every row in @dropped { @kept.has(row.beside.0) and @kept.has(row.beside.1) }
 
   settled = @end_row()
   settled + @keep_all()
@@ -118,6 +130,7 @@ fn Thinner.end_row(edit self) -> List<Point> {
 // Whether the second and third of the five held rows can go.
 fn Thinner.can_drop(self) -> Bool {
   proved require @ends.size == 5
+  claim if result { @is_spare(1) and @is_spare(2) }
 
   (a, b, c, d, e, f) = (@held[0], @end(0), @end(1), @end(2), @end(3), @end(4))
   are_close = [c, d, e, f].all(end => end.is_near_line(@gap, a, b))
@@ -125,12 +138,18 @@ fn Thinner.can_drop(self) -> Bool {
     [c, e].all(end => end.is_within(3 * @gap, a)) and [d, f].all(end => end.is_within(3 * @gap, b))
   has_even_edges = c.is_near_segment(max_bend, a, e) and d.is_near_segment(max_bend, b, f)
   would_be_tiny = b.is_closer_than(@shortest, @held[@ends[2] + 1])
+  prove if are_close {
+    lies_near_line(c, a, b, @gap) and lies_near_line(d, a, b, @gap)
+  }
+
+  prove if are_close { lies_near_line(b, a, b, @gap) }
   are_close and are_side_by_side and has_even_edges and not would_be_tiny
 }
 
 // Drops the second and third rows, so that the fourth starts where the first ends.
 fn Thinner.drop_rows(edit self) {
-  proved require @ends.size == 5 and @can_drop()
+  proved require @ends.size == 5 and @is_spare(1) and @is_spare(2)
+  proved require not spans_under(@end(0), @held[@ends[2] + 1], @shortest)
   claim @given == old @given and @has_settled([], old self)
 
   count = @ends[2] - @ends[0]
@@ -179,8 +198,21 @@ pub spec fn Thinner.has_settled(self, holes: [Point], before: Thinner) -> Bool {
     and is_spaced(from, holes, @shortest)
 }
 
+// The first held row is never dropped.
+spec fn Thinner.will_keep(self, hole: Point) -> Bool {
+  @kept.has(hole) or (@ends.first() is some(end) and @held.get(end) == hole)
+}
+
+spec fn Thinner.is_spare(self, row: Int) -> Bool {
+  0 < row < @ends.size and @dropped_row(row).is_covered(@gap)
+}
+
 spec fn Thinner.dropped_row(self, row: Int) -> DroppedRow {
   require 0 < row < @ends.size
 
-  DroppedRow { holes: @held[@ends[row - 1] + 1..@ends[row] + 1] }
+  DroppedRow {
+    start: @end(row - 1),
+    holes: @held[@ends[row - 1] + 1..@ends[row] + 1],
+    beside: (@held[0], @end(0)),
+  }
 }
