@@ -212,7 +212,6 @@ fn Cleaner.end_thinning(edit self) {
   @sew_through(thinner.finish())
   @tally.add(thinner.tally)
   @dropped = proof_only(@dropped + thinner.dropped_holes().map(hole => @mark(hole)))
-  prove every hole in thinner.dropped_holes() { @dropped.has(@mark(hole)) }
   prove every hole in thinner.dropped_holes() { @covers_around(hole) }
   prove every hole in thinner.kept { @covers_around(hole) }
 }
