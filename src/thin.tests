@@ -89,6 +89,12 @@ test "each of the five rows has to be straight" {
   expect thin(run, 5) == run
 }
 
+test "a row that ends where it starts isn't plain" {
+  open = "0 0, 0 6, 0 0, 0 6, 0 0, 0 1, 1 1, 1 0"
+  expect thinned(open, 4, shortest: 1) == "0 0, 0 6, 0 0, 0 1, 1 1, 1 0"
+  expect stays("{open}, 0 0", 4, shortest: 1)
+}
+
 test "thinning goes on after a row that's too long" {
   run = fill([450, 100, 100, 100, 100, 100])
   expect thin(run, 5) == run[..551] + run[751..]
