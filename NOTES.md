@@ -57,7 +57,7 @@
   angle. It's plain if its ends differ, it has at most 100 stitches, and each of its holes is within
   2 of the segment between its ends. Both are decided before anything is dropped. "Within" includes
   the distance itself, with no rounding.
-- Of five plain rows in a row, with ends A to F, the second and third are dropped if all of these
+- Of five consecutive plain rows, with ends A to F, the second and third are dropped if all of these
   hold, where N is `--row-gap`:
   - C, D, E and F are within N of the endless line through A and B.
   - C and E are within 3N of A, and D and F are within 3N of B.

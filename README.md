@@ -3,7 +3,8 @@
 Cleans up the stitch stream of an embroidered crest that has been resized. It merges tiny stitches
 but keeps corners, divides long stitches, and moves holes a little aside where they crowd together.
 It cuts the thread at long jumps, color changes and the end, with locking stitches on both sides of
-each cut. It holds only a short run at a time, so a design can be any length.
+each cut. It can also thin out satins and fills that shrinking has packed too tight. It holds only a
+short run at a time, so a design can be any length.
 
 ## Running it
 
@@ -45,9 +46,40 @@ Lengths are straight-line distances in grid units. The defaults suit a unit of 0
 | `--crowd-radius N` | 2 | Holes this close share a spot |
 | `--crowd-holes N` | 3 | How many holes a spot takes before the next is moved aside |
 | `--max-nudge N` | 3 | How far a hole may be moved aside, up to 100. 0 turns that off |
+| `--row-gap N` | 0 | Rows this close are thinned out, up to 100. 0 turns that off |
 
 It exits with 1 for a bad line, with 2 for a bad option or unreadable input, and with 101 if it can't
 write. After any of those, the output is incomplete and shouldn't be sewn.
+
+## Thinning
+
+A crest that's shrunk to 40% keeps all its rows, so it has 2.5 times the thread for its area.
+`--row-gap N` drops rows of a satin or a fill in pairs, so long as the next two rows are still within
+N of the row before the pair. Try 5 for a design that was made with the usual 0.4 mm spacing.
+
+    tmp/main --row-gap 5 <<END
+    stitch 0 0
+    stitch 1 20
+    stitch 2 0
+    stitch 2 20
+    stitch 3 0
+    stitch 4 20
+    stitch 5 0
+    stitch 6 20
+    END
+
+Apart from its locks, this sews just `0 0`, `1 20`, `5 0` and `6 20`. If thinning is on and the
+program succeeds, it ends by counting the dropped rows and their stitches, on standard error:
+
+    thinned: rows=4 holes=4
+
+NOTES.md has the exact rule. It has these limits:
+
+- Curved rows aren't thinned, and nor are rows of over 100 stitches, or those that make a point or a
+  notch in an edge.
+- Rows are never moved, so slight shrinking may thin nothing.
+- It takes five straight rows together, with no cut, color change or jump between them. A jump that's
+  merged away doesn't count.
 
 ## What's proved
 
@@ -58,7 +90,8 @@ src/rules.stet says exactly what they mean.
 - From hole to hole, no stitch or uncut jump is shorter than `--min-stitch`, except for a lock's
   stitch that's within 2 of `--lock-stitch`. A thread never pierces the same hole twice in a row.
 - Both ends of every stitch of the design get a hole, in their own color, that's closer than
-  `--min-stitch` plus `--max-nudge`.
+  `--min-stitch` plus `--max-nudge`. With thinning on, that leaves out the ends that are closer than
+  `--min-stitch` to a dropped hole of their color.
 - Every thread starts with a lock, and ends with a lock and a cut. A lock is two or four small
   stitches that come back to their first hole.
 - The thread is cut before every color change, and before any jump that would take it further than
@@ -73,6 +106,9 @@ with 0 once a line has been refused.
 
 These are proved of one stage. That the stages pass each other the right holes is only tested.
 
+- Thinning moves no hole, keeps each run's first and last, and only loses the holes of the rows that
+  it drops and counts. Both ends of each of those are within `--row-gap` of the line through two
+  holes that the same run keeps, and within three times that of one of the two.
 - Dividing a stitch puts each hole within half a unit, in X and in Y, of its exact place.
 - Easing moves a hole by no more than `--max-nudge`, and only to a less crowded place. No place in
   reach is less crowded still, unless it would make a stitch too long or tiny. The holes that it
@@ -85,9 +121,14 @@ These are proved of one stage. That the stages pass each other the right holes i
   sharper angles at every degree of slope. Where rounding blurs a tip (see NOTES.md), it keeps that
   or the hole beside it. At 4 and 7 it also keeps two corners in a row, as in an N or a T. Easing may
   then move a crowded corner.
-- That the right holes are joined. On generated designs and options, the sewing apart from its locks
-  keeps within `--min-stitch` plus `--max-nudge` of the design's lines, give or take rounding, and
-  has no more breaks than the design. With nothing to merge or ease, it's on those lines and in order.
+- That the right holes are joined. On generated designs and options, with thinning off, the sewing
+  apart from its locks keeps within `--min-stitch` plus `--max-nudge` of the design's lines, give or
+  take rounding, and has no more breaks than the design. With nothing to merge or ease, it's on those
+  lines and in order. With thinning on, it's sewn just as a design of only its kept rows would be.
+- Where rows end, which of them are dropped, and that the two kept holes beside a dropped row are the
+  ends of one kept row. Generated satins and fills are compared with a slow model of the rule.
+- That thinning stops at cuts, color changes and jumps, and holds at most 501 holes at a time. Also
+  that the runs' counts are added up and printed.
 - That a lock lies on the stitch beside it.
 - That a crowded hole goes to the nearest of its best places.
 - That the thread isn't cut where it needn't be.

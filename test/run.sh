@@ -1,5 +1,5 @@
 #!/bin/sh
-# Runs README.md's example through the built program, $PROGRAM, in an empty folder.
+# Runs README.md's examples through the built program, $PROGRAM, in an empty folder.
 set -eu
 
 "$PROGRAM" > out <<END
@@ -42,3 +42,32 @@ stitch 200 14
 stitch 200 21
 cut
 END
+
+"$PROGRAM" --row-gap 5 > out 2> count <<END
+stitch 0 0
+stitch 1 20
+stitch 2 0
+stitch 2 20
+stitch 3 0
+stitch 4 20
+stitch 5 0
+stitch 6 20
+END
+
+diff - out <<END
+jump 0 0
+stitch 0 0
+stitch 0 5
+stitch 1 10
+stitch 0 5
+stitch 0 0
+stitch 1 20
+stitch 5 0
+stitch 6 20
+stitch 6 15
+stitch 6 10
+stitch 6 15
+stitch 6 20
+cut
+END
+[ "$(cat count)" = "thinned: rows=4 holes=4" ]
