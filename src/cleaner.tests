@@ -582,6 +582,17 @@ fn merged(run: [Point], limits: Limits) -> List<Point> {
   holes + merger.finish()
 }
 
+// Of several jumps in a row, this keeps the last.
+fn without_detours(output: [Move]) -> List<Move> {
+  var direct = List<Move>()
+  for move in output {
+    if move is :jump(_) and direct.last() is some(:jump(_)) { _ = direct.pop() }
+    direct.push(move)
+  }
+
+  direct
+}
+
 test "thinned patches are sewn just as if the design had only their kept rows" (
   patches: (Patch, Patch),
   choices: Choices,
@@ -600,5 +611,9 @@ test "thinned patches are sewn just as if the design had only their kept rows" (
     tally.holes += dropped.sum(row => row.holes.size)
   }
 
-  expect clean_and_count(design, Limits { ..limits, row_gap }) == (clean(sparse, limits), tally)
+  (output, counted) = clean_and_count(design, Limits { ..limits, row_gap })
+  expect counted == tally
+
+  // A sparse run ends at its last merged hole, so if that's eased the cut needle goes there first.
+  expect without_detours(output) == without_detours(clean(sparse, limits))
 }
