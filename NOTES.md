@@ -1,13 +1,15 @@
 # Notes
 
 ## Open questions
-- **May rows be dropped beside a row that ends where it starts?** After a drop, the fourth row starts
-  at B, and may end there too, as in a line that's sewn back and forth. It's still plain, but no one
-  line goes through its ends. Here nothing counts as close to it, so nothing is dropped beside it.
+- **What should a short jump become with `--cut-jumps 1`?** The ticket leaves it as one `jump`, but a
+  machine that's set to 1 would cut there, with no locks, against rule 2. So here it's locked and cut
+  as a long jump is. It could be sewn as a stitch instead, which would save the cut and its locks, but
+  would sew a line that the design doesn't have.
 
 ## Rules that must always hold
 1. No sewn stitch is longer than the maximum.
-2. Every cut has locking stitches before it, and again when sewing resumes.
+2. Every cut has locking stitches before it, and again when sewing resumes. That includes any cut that
+   a machine makes because it meets `--cut-jumps` jumps in a row.
 3. Thread is never dragged along a long jump, or into the next color.
 4. The colors come out in the order they went in, with none lost or added.
 5. The crest doesn't drift: every position is on the grid, and the needle ends where the design does.
@@ -21,6 +23,8 @@
    through the ends of a kept row in the same run, and within three times that of one of those ends.
    It moves no hole, and keeps each run's first and last.
 9. Only a short stretch of the design is held at a time, however long a row or a run is.
+10. With `--cut-jumps` above 0, the output has no `cut` line, and a machine that's set to that number
+    makes every cut that the crest needs.
 
 ## Other rules
 - A run is the sewing between jumps or cuts. It starts with a hole where the jump landed, or where
@@ -38,8 +42,11 @@
 - Jumps in a row are measured from the last hole, so short ones that add up to a long one are cut.
   Those that stay short become one jump.
 - An uncut jump shorter than `--min-stitch` is merged as a tiny stitch would be.
-- A `cut` with no thread to cut is dropped, and so is a jump that goes nowhere. A color is kept even
-  if it repeats or sews nothing.
+- A `cut` with no thread to cut is dropped, and so is a design's jump that goes nowhere. A color is
+  kept even if it repeats or sews nothing.
+- With `--cut-jumps N`, each cut that isn't dropped is written as N jumps to the hole just made. A jump
+  that follows is still written, and isn't one of the N. Jumps in a row in the input ask for no cut.
+- With `--cut-jumps 1`, a jump that's merged away still isn't cut, since the machine never meets it.
 - A lock goes two steps along the neighboring stitch and back, or one step if that stitch is short
   or two would be tiny. If there's no stitch to follow, it goes sideways, and may show.
 - A lock obeys `--lock-stitch`, even where that makes its stitches shorter than `--min-stitch`.
@@ -65,3 +72,4 @@
   - A stitch from B to the first hole after D isn't shorter than `--min-stitch`.
 - After a drop, the fourth row starts at B, and thinning looks again from the same first row.
   Otherwise it keeps that row and looks from the next, until fewer than five remain.
+- A drop can leave a row that ends where it starts. Nothing is dropped beside such a row.
