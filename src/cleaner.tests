@@ -1,4 +1,4 @@
-import ./limits { RowGap, defaults }
+import ./limits { CutJumps, RowGap, defaults }
 import ./thin_model { Patch, split_rows }
 
 fn clean_and_count(design: [Move], limits: Limits) -> (List<Move>, Tally) {
@@ -214,6 +214,40 @@ test "a dropped hole doesn't crowd a spot" {
   expect cleaned(design, thinning(4)) == cleaned("0 0, 0 30, 4 0, 4 30")
 }
 
+fn cutting_by(cut_jumps: CutJumps) -> Limits { Limits { ..defaults, cut_jumps } }
+
+test "an added cut and the last one are written as jumps that go nowhere" {
+  expect cleaned("color navy, jump 0 0, 21 0, jump 200 0, 200 21", cutting_by(3))
+    == "color navy, jump 0 0, 0 0, 7 0, 14 0, 7 0, 0 0, 21 0, 14 0, 7 0, 14 0, 21 0, "
+      + "jump 21 0, jump 21 0, jump 21 0, jump 200 0, 200 0, 200 7, 200 14, 200 7, 200 0, "
+      + "200 21, 200 14, 200 7, 200 14, 200 21, jump 200 21, jump 200 21, jump 200 21"
+}
+
+test "the design's own cut is written as jumps, unless there's no thread to cut" {
+  design = "cut, color navy, 0 0, 21 0, cut, cut, 21 21, color old gold, 0 21"
+  expect cleaned(design, cutting_by(2))
+    == "color navy, jump 0 0, 0 0, 7 0, 14 0, 7 0, 0 0, 21 0, 14 0, 7 0, 14 0, 21 0, "
+      + "jump 21 0, jump 21 0, 21 0, 21 7, 21 14, 21 7, 21 0, 21 21, 21 14, 21 7, 21 14, 21 21, "
+      + "jump 21 21, jump 21 21, color old gold, 21 21, 14 21, 7 21, 14 21, 21 21, "
+      + "0 21, 7 21, 14 21, 7 21, 0 21, jump 0 21, jump 0 21"
+}
+
+test "the jump that follows a cut doesn't count toward it" {
+  expect cleaned("0 0, 21 0, jump 100 0, 100 21", cutting_by(1))
+    == "jump 0 0, 0 0, 7 0, 14 0, 7 0, 0 0, 21 0, 14 0, 7 0, 14 0, 21 0, jump 21 0, jump 100 0, "
+      + "100 0, 100 7, 100 14, 100 7, 100 0, 100 21, 100 14, 100 7, 100 14, 100 21, jump 100 21"
+  expect cleaned("-10 5, -9 5", cutting_by(9))
+    == "jump -10 5, -10 5, -6 5, -2 5, -6 5, -10 5, -6 5, -2 5, -6 5, -10 5, "
+      + "jump -10 5, ".repeat(9)
+      + "jump -9 5"
+}
+
+test "the design's jumps in a row don't ask for a cut" {
+  expect cleaned("0 0, 21 0, jump 26 0, jump 31 0, jump 36 0, 57 0, jump 60 5", cutting_by(3))
+    == "jump 0 0, 0 0, 7 0, 14 0, 7 0, 0 0, 21 0, jump 36 0, 36 0, 57 0, 50 0, 43 0, 50 0, 57 0, "
+      + "jump 57 0, jump 57 0, jump 57 0, jump 60 5"
+}
+
 // Generated designs mix tiny moves with long ones, so that clusters and short jumps are common.
 type Twitch = Int where -5 <= it <= 5
 type Small = Int where 0 <= it <= 6
@@ -269,6 +303,7 @@ fn Choices.limits(self) -> Limits {
     crowd_holes: 1 + @holes,
     max_nudge: @nudge,
     row_gap: 0,
+    cut_jumps: 0,
   }
 }
 
@@ -616,4 +651,33 @@ test "thinned patches are sewn just as if the design had only their kept rows" (
 
   // A sparse run ends at its last merged hole, so if that's eased the cut needle goes there first.
   expect without_detours(output) == without_detours(clean(sparse, limits))
+}
+
+// Edits each cut of a cleaned design, as someone would by hand.
+fn with_cuts_as_jumps(output: [Move], count: CutJumps) -> List<Move> {
+  var edited = List<Move>()
+  for i, move in output {
+    if move is :cut and output[i - 1] is :stitch(hole) {
+      edited.grow_by(count, :jump(hole))
+    } else {
+      edited.push(move)
+    }
+  }
+
+  edited
+}
+
+test "writing any design's cuts as jumps changes nothing else" (
+  steps: List<Step>,
+  patch: Patch,
+  choices: Choices,
+  row_gap: Small,
+) {
+  design = design_of(steps) + stitches(patch.run(1))
+  limits = Limits { ..each(defaults, choices.limits()), row_gap }
+  (output, tally) = clean_and_count(design, limits)
+  for cut_jumps in 2..=9 {
+    expect clean_and_count(design, Limits { ..limits, cut_jumps })
+      == (with_cuts_as_jumps(output, cut_jumps), tally)
+  }
 }

@@ -13,7 +13,10 @@ pub type Nudge = Int where 0 <= it <= 100
 // 0 turns thinning off.
 pub type RowGap = Int where 0 <= it <= 100
 
-// What the operator chooses, in grid units. The options in main.stet describe each one.
+// How many jumps in a row make the machine cut. 0 is for a machine that understands `cut`.
+pub type CutJumps = Int where 0 <= it <= 9
+
+// What the operator chooses, with lengths in grid units. main.stet's options describe each one.
 pub data Limits {
   min_stitch: Minimum,
   max_stitch: StitchLimit,
@@ -23,6 +26,7 @@ pub data Limits {
   crowd_holes: HoleCount,
   max_nudge: Nudge,
   row_gap: RowGap,
+  cut_jumps: CutJumps,
 } where lock_stitch <= max_stitch and max_jump <= max_stitch and 2 * min_stitch + 2 <= max_stitch
 
 // How far an uncut thread may go from one hole to the next.
@@ -39,4 +43,5 @@ pub const defaults = Limits {
   crowd_holes: 3,
   max_nudge: 3,
   row_gap: 0,
+  cut_jumps: 0,
 }

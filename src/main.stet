@@ -7,7 +7,7 @@ import cli
 import io
 import ./cleaner { Cleaner }
 import ./grid { Length }
-import ./limits { HoleCount, Limits, Minimum, Nudge, RowGap, StitchLimit, defaults }
+import ./limits { CutJumps, HoleCount, Limits, Minimum, Nudge, RowGap, StitchLimit, defaults }
 import ./moves { Move }
 
 // Cleans up an embroidery stitch stream, from FILE or standard input. Lengths are in grid units.
@@ -21,6 +21,7 @@ data Options {
   crowd_holes: HoleCount = defaults.crowd_holes,    // how many holes a spot can take
   max_nudge: Nudge = defaults.max_nudge,            // how far to move a crowded hole, or 0
   row_gap: RowGap = defaults.row_gap,               // thin out rows that are this close, or 0
+  cut_jumps: CutJumps = defaults.cut_jumps,         // write each cut as this many jumps, or 0
 }
   where lock_stitch <= max_stitch, "--lock-stitch is above --max-stitch",
     // Otherwise half of a long stitch, once it's rounded to the grid, could be tiny.
@@ -41,6 +42,7 @@ fn Options.limits(self) -> Limits {
     crowd_holes: @crowd_holes,
     max_nudge: @max_nudge,
     row_gap: @row_gap,
+    cut_jumps: @cut_jumps,
   }
 }
 

@@ -97,6 +97,44 @@ test "--row-gap has to be a whole number from 0 to 100" with scenarios {
   })
 }
 
+test "--cut-jumps 0 is the default, and writes a cut line" with scenarios {
+  arguments = each("", "--cut-jumps 0")
+  with_tool(() => {
+    expect run_command(arguments, input: "stitch 0 0\nstitch 21 0\n") == CommandResult {
+      stdout: "jump 0 0\nstitch 0 0\nstitch 7 0\nstitch 14 0\nstitch 7 0\nstitch 0 0\n"
+        + "stitch 21 0\nstitch 14 0\nstitch 7 0\nstitch 14 0\nstitch 21 0\ncut\n",
+    }
+  })
+}
+
+test "--cut-jumps works along with --row-gap and its count" with scenarios {
+  input = "stitch 0 0\nstitch 1 20\nstitch 2 0\nstitch 2 20\n"
+    + "stitch 3 0\nstitch 4 20\nstitch 5 0\nstitch 6 20\n"
+  with_tool(() => {
+    expect run_command("--cut-jumps 3 --row-gap 5", input: input) == CommandResult {
+      stdout: "jump 0 0\nstitch 0 0\nstitch 0 5\nstitch 1 10\nstitch 0 5\nstitch 0 0\n"
+        + "stitch 1 20\nstitch 5 0\nstitch 6 20\nstitch 6 15\nstitch 6 10\nstitch 6 15\n"
+        + "stitch 6 20\njump 6 20\njump 6 20\njump 6 20\n",
+      stderr: "thinned: rows=4 holes=4\n",
+    }
+  })
+}
+
+test "--cut-jumps has to be a whole number from 0 to 9" with scenarios {
+  count = each("10", "-1", "2.5", "three", "")
+  with_tool(() => {
+    refused = run_command("--cut-jumps {count}", input: "stitch 0 0\nstitch 21 0\n")
+    expect refused.exit_code == 2 and refused.stdout == ""
+    expect refused.stderr.contains("--cut-jumps")
+  })
+}
+
+test "--help lists --cut-jumps" with scenarios {
+  with_tool(() => {
+    expect run_command("--help").stdout.contains("--cut-jumps N")
+  })
+}
+
 test "a bad line stops the run, and is named by its number" with scenarios {
   with_tool(() => {
     expect run_command("", input: "color red\n\nsew 1 2\ncolor blue\n") == CommandResult {

@@ -101,7 +101,7 @@ pub fn Needle.cut(edit self) {
 
   if @thread is :entered(_) { @output.add_lock(at, guide) }  // Its start hasn't been locked yet.
   @output.add_lock(at, guide)
-  @output.add(:cut)
+  @output.add_cut(at)
   @thread = :loose(at)
 }
 

@@ -54,6 +54,13 @@ pub fn Output.add_lock(edit self, anchor: Point, guide: Point) {
   }
 }
 
+// A machine that has no cut command is given jumps that stay at the thread's last hole.
+pub fn Output.add_cut(edit self, hole: Point) {
+  if @limits.cut_jumps == 0 { return @add(:cut) }
+
+  for _ in 0..@limits.cut_jumps { @add(:jump(hole)) }
+}
+
 // Returns the moves that were made since the last call.
 pub fn Output.take_moves(edit self) -> List<Move> {
   claim @limits == old @limits and @sent == old @sent + result and @unsent.size == 0
