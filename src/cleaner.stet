@@ -153,7 +153,7 @@ fn Cleaner.start_run(edit self, at: Point) {
     }
 
     @end_thinning()
-    if not hole.is_within(@limits().max_jump, at) { @end_thread() }
+    if not hole.is_within(@limits().reach(by_jump: true), at) { @end_thread() }
   }
 
   @plan(Planned { hole: at, by_jump: true })

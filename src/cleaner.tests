@@ -248,6 +248,26 @@ test "the design's jumps in a row don't ask for a cut" {
       + "jump 57 0, jump 57 0, jump 57 0, jump 60 5"
 }
 
+test "a machine that cuts at every jump gets locks at a short one too" {
+  design = "0 0, 14 0, jump 30 0, 44 0"
+  expect cleaned(design, cutting_by(1))
+    == "jump 0 0, 0 0, 7 0, 14 0, 7 0, 0 0, 14 0, 7 0, 0 0, 7 0, 14 0, jump 14 0, jump 30 0, "
+      + "30 0, 37 0, 44 0, 37 0, 30 0, 44 0, 37 0, 30 0, 37 0, 44 0, jump 44 0"
+  expect cleaned(design, cutting_by(2)).contains(", 0 0, 14 0, jump 30 0, 30 0, 44 0, ")
+  expect cleaned("0 0, jump 3 3, 3 3", cutting_by(1))
+    == cleaned("0 0, cut, jump 3 3, 3 3", cutting_by(1))
+}
+
+test "a jump that's merged away isn't cut, even for a machine that cuts at every jump" {
+  design = each(
+    "0 0, 14 0, jump 17 0, 40 0",
+    "0 0, 14 0, jump 30 0, jump 14 0, 40 0",
+    "0 0, 14 0, 14 3, jump 14 -3, 40 0",
+  )
+
+  expect cleaned(design, cutting_by(1)) == cleaned(design).trim_suffix("cut") + "jump 40 0"
+}
+
 // Generated designs mix tiny moves with long ones, so that clusters and short jumps are common.
 type Twitch = Int where -5 <= it <= 5
 type Small = Int where 0 <= it <= 6
@@ -653,6 +673,15 @@ test "thinned patches are sewn just as if the design had only their kept rows" (
   expect without_detours(output) == without_detours(clean(sparse, limits))
 }
 
+// A short jump and a stitch. Generated steps seldom have one of these after some sewing.
+data Hop { x: Twitch, y: Twitch, stitch: Offset }
+
+fn Hop.steps(self) -> List<Step> { [:jump(:long(i8(6 * @x), i8(@y))), :stitches([@stitch])] }
+
+fn design_with_hops(steps: [Step], hops: [Hop]) -> List<Move> {
+  design_of(steps + hops.flat_map(hop => hop.steps()) + steps)
+}
+
 // Edits each cut of a cleaned design, as someone would by hand.
 fn with_cuts_as_jumps(output: [Move], count: CutJumps) -> List<Move> {
   var edited = List<Move>()
@@ -669,15 +698,65 @@ fn with_cuts_as_jumps(output: [Move], count: CutJumps) -> List<Move> {
 
 test "writing any design's cuts as jumps changes nothing else" (
   steps: List<Step>,
+  hops: List<Hop>,
   patch: Patch,
   choices: Choices,
   row_gap: Small,
 ) {
-  design = design_of(steps) + stitches(patch.run(1))
+  design = design_with_hops(steps, hops) + stitches(patch.run(1))
   limits = Limits { ..each(defaults, choices.limits()), row_gap }
   (output, tally) = clean_and_count(design, limits)
   for cut_jumps in 2..=9 {
     expect clean_and_count(design, Limits { ..limits, cut_jumps })
       == (with_cuts_as_jumps(output, cut_jumps), tally)
   }
+}
+
+// What a machine that's set to `count` does. It leaves out the jumps that go nowhere.
+fn as_sewn(output: [Move], count: CutJumps) -> List<Move> {
+  var sewn = List<Move>(), at: Point? = none, jumps = 0, has_thread = false
+  for move in output {
+    if not (move is :jump(to) and at == to) { sewn.push(move) }
+    at = destination(move) else at
+    jumps = if move is :jump(_) { jumps + 1 } else { 0 }
+    if move is :stitch(_) { has_thread = true }
+    if has_thread and jumps == count {
+      sewn.push(:cut)
+      has_thread = false
+    }
+  }
+
+  sewn
+}
+
+test "a machine that cuts at jumps sews any design safely, with locks at each of its cuts" (
+  steps: List<Step>,
+  hops: List<Hop>,
+  choices: Choices,
+  row_gap: Small,
+) {
+  limits = Limits { ..each(defaults, choices.limits()), row_gap }
+  for cut_jumps in 1..=9 {
+    output = clean(design_with_hops(steps, hops), Limits { ..limits, cut_jumps })
+    expect not output.has(:cut)
+    check_machine_rules(as_sewn(output, cut_jumps), limits)
+  }
+}
+
+test "a machine that cuts at every jump only gains a cut for each jump that had kept its thread" (
+  steps: List<Step>,
+  hops: List<Hop>,
+  patch: Patch,
+  choices: Choices,
+  row_gap: Small,
+) {
+  design = design_with_hops(steps, hops) + stitches(patch.run(1))
+  limits = Limits { ..each(defaults, choices.limits()), row_gap }
+  (plain, tally) = clean_and_count(design, limits)
+  (output, counted) = clean_and_count(design, Limits { ..limits, cut_jumps: 1 })
+  uncut_jumps = holes_of(plain, limits).count(hole => hole.by_jump and hole.from is not none)
+  expect counted == tally
+  expect as_sewn(output, 1).count(move => move is :cut)
+    == plain.count(move => move is :cut) + uncut_jumps
+  if uncut_jumps == 0 { expect output == with_cuts_as_jumps(plain, 1) }
 }

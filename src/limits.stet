@@ -31,7 +31,10 @@ pub data Limits {
 
 // How far an uncut thread may go from one hole to the next.
 pub fn Limits.reach(self, by_jump: Bool) -> Length {
-  if by_jump { @max_jump } else { @max_stitch }
+  if not by_jump { return @max_stitch }
+
+  // A machine that's set to 1 cuts at every jump, so even a short one needs its locks.
+  if @cut_jumps == 1 { 0 } else { @max_jump }
 }
 
 pub const defaults = Limits {
