@@ -13,9 +13,10 @@ type Thread =
 spec fn Thread.describes(self, machine: Machine, limits: Limits) -> Bool {
   match self {
     :loose(at) => machine.at == at and machine.holes.size == 0
-    :entered(at) => machine.at == at and machine.holes == [at]
+    :entered(at) => machine.at == at and machine.holes == [at] and machine.jumps == 0
     :sewing(at, _) => machine.at == at
       and machine.holes.last() == at
+      and machine.jumps == 0
       and machine.is_sound_up_to(machine.holes.size - 1, limits)
   }
 }

@@ -28,6 +28,7 @@ pub fn Output.add(edit self, move: Move) {
 
 pub fn Output.add_lock(edit self, anchor: Point, guide: Point) {
   proved require @machine().at == anchor and @machine().holes.last() == anchor
+  proved require @machine().jumps == 0
   spec before = old @machine()
   claim @limits == old @limits and @sent == old @sent
   claim @machine() == Machine {
@@ -56,9 +57,23 @@ pub fn Output.add_lock(edit self, anchor: Point, guide: Point) {
 
 // A machine that has no cut command is given jumps that stay at the thread's last hole.
 pub fn Output.add_cut(edit self, hole: Point) {
+  proved require @machine().at == hole and @machine().holes.last() == hole
+  proved require @machine().jumps == 0 and @machine().can_cut(@limits)
+  spec before = old @machine()
+  claim @limits == old @limits and @sent == old @sent
+  claim @machine() == Machine { ..before, holes: [], jumps: @limits.cut_jumps }
+
   if @limits.cut_jumps == 0 { return @add(:cut) }
 
-  for _ in 0..@limits.cut_jumps { @add(:jump(hole)) }
+  for done in 0..@limits.cut_jumps {
+    invariant @machine() == Machine {
+      ..before,
+      holes: if done == @limits.cut_jumps { [] } else { before.holes },
+      jumps: done,
+    }
+
+    @add(:jump(hole))
+  }
 }
 
 // Returns the moves that were made since the last call.

@@ -37,12 +37,13 @@ pub spec data Machine {
   holes: List<Point>,  // Those made since the last cut.
   marks: List<Mark>,   // Every hole so far.
   colors: List<Text>,
+  jumps: Int,     // How many it has just made in a row.
   is_safe: Bool,  // Every move so far was allowed.
 }
 
 pub spec fn replay(stream: [Move], limits: Limits) -> Machine {
   last = stream.last()
-    else return Machine { at: none, holes: [], marks: [], colors: [], is_safe: true }
+    else return Machine { at: none, holes: [], marks: [], colors: [], jumps: 0, is_safe: true }
   replay(stream[..stream.size - 1], limits).after(last, limits)
 }
 
@@ -55,11 +56,22 @@ pub spec fn Machine.after(self, move: Move, limits: Limits) -> Machine {
       at: to,
       holes: @holes + [to],
       marks: @marks + [@mark(to)],
+      jumps: 0,
     }
-    :jump(to) => Machine { ..self, is_safe, at: to }
-    :color(name) => Machine { ..self, is_safe, colors: @colors + [name] }
-    :cut => Machine { ..self, is_safe, holes: [] }
+    :jump(to) => Machine {
+      ..self,
+      is_safe,
+      at: to,
+      holes: if @cuts_at_next_jump(limits) { [] } else { @holes },
+      jumps: @jumps + 1,
+    }
+    :color(name) => Machine { ..self, is_safe, colors: @colors + [name], jumps: 0 }
+    :cut => Machine { ..self, is_safe, holes: [], jumps: 0 }
   }
+}
+
+pub spec fn Machine.cuts_at_next_jump(self, limits: Limits) -> Bool {
+  limits.cut_jumps > 0 and @jumps + 1 == limits.cut_jumps
 }
 
 pub spec fn Machine.mark(self, at: Point) -> Mark { Mark { at, layer: @colors.size } }
@@ -79,11 +91,25 @@ pub spec fn Machine.allows(self, move: Move, limits: Limits) -> Bool {
       and spans_at_most(from, to, limits.max_stitch)
       and @thread_reaches(to, limits.max_stitch)
       and @holes.last() != to
-    :jump(to) => @thread_reaches(to, limits.max_jump)
-      and not (@holes.last() is some(hole) and is_tiny(hole, to, limits))
+    :jump(to) => @allows_jump(to, limits)
     :color(_) => @holes.size == 0
-    :cut => @is_finished(2, limits) or @is_finished(4, limits)
+    :cut => limits.cut_jumps == 0 and @can_cut(limits)
   }
+}
+
+// With a thread in the cloth, a jump is either part of a cut at its last hole, or else carries it a
+// short way without cutting it.
+pub spec fn Machine.allows_jump(self, to: Point, limits: Limits) -> Bool {
+  hole = @holes.last() else return true
+  if to == hole { return limits.cut_jumps > 0 and @can_cut(limits) }
+
+  spans_at_most(hole, to, limits.max_jump)
+    and not is_tiny(hole, to, limits)
+    and not @cuts_at_next_jump(limits)
+}
+
+pub spec fn Machine.can_cut(self, limits: Limits) -> Bool {
+  @is_finished(2, limits) or @is_finished(4, limits)
 }
 
 pub spec fn Machine.thread_reaches(self, to: Point, length: Int) -> Bool {
