@@ -47,6 +47,7 @@ Lengths are straight-line distances in grid units. The defaults suit a unit of 0
 | `--crowd-holes N` | 3 | How many holes a spot takes before the next is moved aside |
 | `--max-nudge N` | 3 | How far a hole may be moved aside, up to 100. 0 turns that off |
 | `--row-gap N` | 0 | Rows this close are thinned out, up to 100. 0 turns that off |
+| `--cut-jumps N` | 0 | Each cut is written as this many jumps, up to 9. 0 writes `cut` |
 
 It exits with 1 for a bad line, with 2 for a bad option or unreadable input, and with 101 if it can't
 write. After any of those, the output is incomplete and shouldn't be sewn.
@@ -81,10 +82,35 @@ NOTES.md has the exact rule. It has these limits:
 - It takes five straight rows together, with no cut, color change or jump between them. A jump that's
   merged away doesn't count.
 
+## Machines with no cut command
+
+Many machines cut the thread when they meet a certain number of jumps in a row, often 3. Give
+`--cut-jumps` the number that's set on the machine's panel. In place of each `cut` line, it writes
+that many jumps to the hole that the needle has just made.
+
+    tmp/main --cut-jumps 3 <<END
+    stitch 0 0
+    stitch 21 0
+    jump 200 0
+    END
+
+After the lock at `21 0`, this ends with three jumps for the cut, and then the design's own:
+
+    jump 21 0
+    jump 21 0
+    jump 21 0
+    jump 200 0
+
+The input may still have `cut` lines, and jumps in a row there don't ask for a cut.
+
+A machine that's set to 1 cuts at every jump. So with `--cut-jumps 1`, a short jump gains a cut and
+its locks too, whatever `--max-jump` is. A tiny jump is still merged away.
+
 ## What's proved
 
 These hold for the printed moves of every run that succeeds, for every design and all options.
-src/rules.stet says exactly what they mean.
+src/rules.stet says exactly what they mean. With `--cut-jumps` above 0, a cut is what a machine that's
+set to that number makes.
 
 - No stitch is longer than the maximum, including locks and the thread of an uncut jump.
 - From hole to hole, no stitch or uncut jump is shorter than `--min-stitch`, except for a lock's
@@ -100,6 +126,8 @@ src/rules.stet says exactly what they mean.
 - The colors come out in the same order, with none lost or added.
 - At every color change, cut and long jump of the design, and at its end, the needle is exactly where
   the design's is.
+- With `--cut-jumps` above 0, no move is a `cut`, and the machine only ever cuts a thread at its last
+  hole, once it's locked.
 
 It's also proved that each move that's read is passed on to be cleaned, and that a run never exits
 with 0 once a line has been refused.
@@ -132,5 +160,7 @@ These are proved of one stage. That the stages pass each other the right holes i
 - That a lock lies on the stitch beside it.
 - That a crowded hole goes to the nearest of its best places.
 - That the thread isn't cut where it needn't be.
+- That `--cut-jumps` writes no spare jumps, and changes nothing but the cuts. With 1, the same goes
+  for a design that had no uncut jump, and any other gains one cut for each.
 - Reading the options and the text, that each move is cleaned just once and in order, and how a move
   is spelled in the output.

@@ -38,6 +38,19 @@ check_output 70 4
 [ "$(grep color out)" = "$(grep color design)" ]
 [ "$(tail -n 1 out)" = "jump 900 900" ]
 
+# The same design, with each cut written as jumps to the hole before it.
+awk '
+  $1 == "cut" { for (i = 0; i < 9; i++) print "jump", x, y; next }
+  { print; x = $2; y = $3 }
+' out > expected
+"$PROGRAM" design --cut-jumps 9 > out
+cmp expected out
+
+# A machine that's set to 1 cuts at any jump that follows a stitch.
+"$PROGRAM" design --cut-jumps 1 > jumps
+awk '$1 == "jump" && last == "stitch" { print "cut" } { print; last = $1 }' jumps > out
+check_output 70 4
+
 printf 'stitch -1000000 -1000000\nstitch 1000000 1000000\n' > design
 "$PROGRAM" design --min-stitch 1 --max-stitch 4 --lock-stitch 2 > out
 check_output 4 1

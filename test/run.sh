@@ -71,3 +71,27 @@ stitch 6 20
 cut
 END
 [ "$(cat count)" = "thinned: rows=4 holes=4" ]
+
+"$PROGRAM" --cut-jumps 3 > out <<END
+stitch 0 0
+stitch 21 0
+jump 200 0
+END
+
+diff - out <<END
+jump 0 0
+stitch 0 0
+stitch 7 0
+stitch 14 0
+stitch 7 0
+stitch 0 0
+stitch 21 0
+stitch 14 0
+stitch 7 0
+stitch 14 0
+stitch 21 0
+jump 21 0
+jump 21 0
+jump 21 0
+jump 200 0
+END
