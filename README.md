@@ -108,47 +108,55 @@ its locks too, whatever `--max-jump` is. A tiny jump is still merged away.
 
 ## What's proved
 
-These hold for the printed moves of every run that succeeds, for every design and all options.
-src/rules.stet says exactly what they mean. With `--cut-jumps` above 0, a cut is what a machine that's
-set to that number makes.
+These hold for the printed moves whenever the program succeeds, for every design and all options.
+src/rules.stet says exactly what they mean. A hole is where the needle pierces the cloth, and a thread
+is all the sewing from one cut to the next.
 
-- No stitch is longer than the maximum, including locks and the thread of an uncut jump.
-- From hole to hole, no stitch or uncut jump is shorter than `--min-stitch`, except for a lock's
-  stitch that's within 2 of `--lock-stitch`. A thread never pierces the same hole twice in a row.
+- No stitch is longer than `--max-stitch`. That includes locks, and the thread of an uncut jump.
+- No stitch or uncut jump is shorter than `--min-stitch`, except for a lock's stitch that's within 2
+  of `--lock-stitch`. A thread never pierces the same hole twice in a row.
 - Both ends of every stitch of the design get a hole, in their own color, that's closer than
-  `--min-stitch` plus `--max-nudge`. With thinning on, that leaves out the ends that are closer than
-  `--min-stitch` to a dropped hole of their color.
-- Every thread starts with a lock, and ends with a lock and a cut. A lock is two or four small
-  stitches that come back to their first hole.
-- The thread is cut before every color change, and before any jump that would take it further than
-  `--max-jump` from its last hole. Every long jump of the design leaves the thread cut. A jump is
-  long if it ends further than `--max-jump` from the design's last stitch.
+  `--min-stitch` plus `--max-nudge`. With thinning on, that leaves out the holes that it drops, and
+  any of their color that are closer than `--min-stitch` to those.
+- Every thread starts with a lock, and ends with a lock and a cut. A lock is two or four stitches,
+  none over `--lock-stitch`, that come back to their first hole.
+- The thread is cut before any printed jump that would take it further than `--max-jump` from its
+  last hole.
+- After each color change, cut and long jump of the design, and at its end, the thread has been cut
+  and the needle is exactly where the design's is. A jump is long if it ends further than
+  `--max-jump` from the design's last stitch.
 - The colors come out in the same order, with none lost or added.
-- At every color change, cut and long jump of the design, and at its end, the needle is exactly where
-  the design's is.
-- With `--cut-jumps` above 0, no move is a `cut`, and the machine only ever cuts a thread at its last
+- With `--cut-jumps` above 0, no move is a `cut`. The rules above then hold on a machine that cuts at
+  that many jumps in a row, counting those that go nowhere. It only ever cuts a thread at its last
   hole, once it's locked.
 
-It's also proved that each move that's read is passed on to be cleaned, and that a run never exits
-with 0 once a line has been refused.
+None of those rules out extra stitches, such as ones sewn along a jump, or says which holes are
+joined. That's only tested.
 
-These are proved of one stage. That the stages pass each other the right holes is only tested.
+It's also proved that each move that's read is passed on to be cleaned, and that the program never
+exits with 0 once it has refused a line.
 
-- Thinning moves no hole, keeps each run's first and last, and only loses the holes of the rows that
-  it drops and counts. Both ends of each of those are within `--row-gap` of the line through two
-  holes that the same run keeps, and within three times that of one of the two.
-- Dividing a stitch puts each hole within half a unit, in X and in Y, of its exact place.
-- Easing moves a hole by no more than `--max-nudge`, and only to a less crowded place. No place in
-  reach is less crowded still, unless it would make a stitch too long or tiny. The holes that it
-  counts are the last 128 that were made. A spot can still end up crowded, since there may be no free
-  place, and locks aren't moved.
+Each of the next three is proved of one stage alone, so a later stage may still move a hole. That the
+stages pass each other the right holes is only tested.
+
+- Thinning takes the holes that merging leaves in one run, which is the sewing between jumps or cuts.
+  It moves none, keeps the first and last, and only loses those of the rows that it drops and counts.
+  Both ends of a dropped row are within `--row-gap` of the line through two holes that the run keeps,
+  and within three times that of one of the two. That the row is straight between its ends is only
+  tested.
+- Dividing a stitch spaces its holes evenly along it, to within half a unit in X and in Y.
+- Easing moves a hole by no more than `--max-nudge`, and only to a less crowded place. It leaves the
+  hole in the least crowded place in reach that keeps its stitches from being too long or too short.
+  Crowding counts the last 128 holes that were made. A spot can still end up crowded, since there may
+  be no free place, and locks aren't moved.
 
 ## What's only tested
 
 - That corners are kept. With `--min-stitch` at 3, 4 and 7, merging keeps the exact tip of right and
   sharper angles at every degree of slope. Where rounding blurs a tip (see NOTES.md), it keeps that
-  or the hole beside it. At 4 and 7 it also keeps two corners in a row, as in an N or a T. Easing may
-  then move a crowded corner.
+  or the hole beside it. At 4 and 7 it also keeps two corners in a row, in the N and T shapes that
+  are tested. Other lines that double back can lose a corner (see REVIEWS.md). Easing may then move a
+  crowded corner.
 - That the right holes are joined. On generated designs and options, with thinning off, the sewing
   apart from its locks keeps within `--min-stitch` plus `--max-nudge` of the design's lines, give or
   take rounding, and has no more breaks than the design. With nothing to merge or ease, it's on those
@@ -162,5 +170,5 @@ These are proved of one stage. That the stages pass each other the right holes i
 - That the thread isn't cut where it needn't be.
 - That `--cut-jumps` writes no spare jumps, and changes nothing but the cuts. With 1, the same goes
   for a design that had no uncut jump, and any other gains one cut for each.
-- Reading the options and the text, that each move is cleaned just once and in order, and how a move
-  is spelled in the output.
+- That the options and the text are read correctly and to the end, that each move is cleaned just
+  once and in order, and how a move is spelled in the output.
