@@ -52,3 +52,52 @@ Each was tried, and none breaks a written rule.
 
 The owner has already settled these, and they're as NOTES.md says: a dot takes nine holes, locks can
 crowd a spot, and easing can move a corner.
+
+## 2027-01-08, again, at 7666186
+
+This looked where the review above didn't. One more bug, also in merging. Nothing was found wrong with
+easing, locks or dividing.
+
+### What was tried
+- Easing, the locks' places and the number of cuts, on 5,000 random designs with short jumps and mixed
+  options. Each of their 200,000 holes was compared with a model of easing.
+- Where a run ends, on 30,000 rings and 240,000 straight lines, rounded to the grid as shrinking does.
+- 140,000 corners, sewn once, there and back, with every hole doubled, and in triple and fivefold stitch.
+- Very narrow, very wide and very tight satins, and how much thread thinning saves at any slope.
+- Knots, fills and spirals of 200,000 stitches, with `--min-stitch` up to 60. The slowest took 1 s.
+- Options at their limits or repeated, odd spellings of numbers, a slow pipe, and output sent to the
+  input file.
+
+### Bug: a small ring is left open, and a line with no corner can stop short
+Unlike the bug above, it needs no doubling back, and it's common. With stitches of 2 or 3, it hit 20 to
+40% of rings of radius 5 or 8, 10 to 20% at radius 12, 2 to 7% at 20, and up to 1 in 200 straight lines.
+The error is under `--min-stitch`, so no proved rule is broken. Inputs are written as above.
+
+1. Input, an O that's 2 mm across: `10 0, 10 3, 8 6, 6 8, 3 10, 0 10, -3 10, -6 8, -8 6, -10 3, -10 0,
+   -10 -3, -8 -6, -6 -8, -3 -10, 0 -10, 3 -10, 6 -8, 8 -6, 10 -3, 10 0`
+   - Right: the sewing ends at `10 0` and closes the ring, as `… 3 -10, 8 -6, 10 0` would. NOTES.md
+     only lets a run stop short just after a corner, and a circle has none. Its last turn is 34 degrees.
+   - Got: it locks and cuts at `10 -3`, and then jumps to `10 0`. The O has a gap of 0.3 mm.
+2. Input, a straight line with stitches of 1.5: `0 0, 0 2, -1 3, -2 4, -2 6, -3 7, -3 9, -4 10, -5 11`
+   - Right: the sewing ends at `-5 11`, for the same reason. Its only bends are from rounding.
+   - Got: it locks and cuts at `-3 9`, which is 2.8 short.
+
+### Gaps for the owner to decide
+Each was tried, and NOTES.md allows it or doesn't say.
+- **A triple-stitched outline loses corners that a plain one keeps.** The V `9 -3, 6 -2, 3 -1, 0 0, 3 2,
+  5 3, 8 5` keeps its tip and its end. With each stitch sewn forward, back and forward, it becomes
+  `9 -3, 3 -1, 5 3`, and loses both. With stitches of 3 to 4, that hit 4 to 8% of sharp corners. The
+  exception for a short step back covers every corner of such an outline.
+- **A satin that's narrower than `--min-stitch` becomes a sparse zigzag, with no warning.** The twelve
+  stitches of `0 0, 1 3, 2 0, 3 3, … 12 0` become three: `0 0, 3 3, 6 0, 11 3`. A small letter's thin
+  stroke could be that narrow. `--min-stitch 3` keeps it.
+- **Thinning can wear a point away, a little with each drop.** With `--row-gap 5`, `0 0, 0 20, 1 -6,
+  1 20, 2 -5, 2 20, 3 -4, 3 20, 4 -3, 4 20, 5 -2, 5 20` becomes `0 0, 0 20, 5 -2, 5 20`, with no sewing
+  within 5 of the point at `1 -6`. That follows the exact rule, but README.md says that rows which make
+  a point aren't thinned.
+- **Dividing a wide satin leaves a seam.** In `0 0, 1 80, 2 0, 3 80, …`, every new hole is at Y = 40,
+  one unit from the last. That's twice as dense as the edges, and doesn't count as crowded.
+- **A jump under `--max-jump` can be cut, if the hole before it was merged.** `0 0, 20 0, 20 3`, then
+  `jump 20 31` and a stitch, gains a cut and two locks, though the design's jump is only 28.
+- **Cleaning in place loses the design, with exit code 0.** In `tmp/main crest > crest` the shell
+  empties the file first, and the program takes an empty design without a word.
