@@ -116,6 +116,11 @@ test "an outline of short stitches closes exactly" {
     == "jump 0 0, 0 0, 5 0, 0 0, 5 0, 5 5, 0 5, 0 0, 0 5, 0 0, cut"
 }
 
+test "a small O is closed" {
+  expect cleaned("1 6, -3 5, -6 2, -6 -2, -3 -5, 1 -5, 5 -3, 6 1, 4 5, 1 6")
+    == "jump 1 6, 1 6, -3 5, 1 6, -3 5, -6 2, -6 -2, -3 -5, 1 -5, 5 -3, 6 1, 1 6, 4 3, 1 6, cut"
+}
+
 test "locks don't stray along a short jump between two lone holes" {
   expect cleaned("0 0, jump 22 2, 22 2")
     == "jump 0 0, 0 0, 4 0, 8 0, 4 0, 0 0, jump 22 2, 22 2, 18 2, 14 2, 18 2, 22 2, cut"

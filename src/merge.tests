@@ -31,6 +31,11 @@ test "a straight line keeps its exact end, at any length and slope" {
   }
 }
 
+test "rounding near the end of a straight line isn't taken for a corner" {
+  run = points([(0, 0), (0, 2), (-1, 3), (-2, 4), (-2, 6), (-3, 7), (-3, 9), (-4, 10), (-5, 11)])
+  expect merged(run).last() == Point(-5, 11)
+}
+
 test "stitches of the minimum length or more are left alone" {
   run = points([(0, 0), (4, 0), (8, 0), (8, 4), (8, 0), (50, 0)])
   expect merged(run) == run
