@@ -114,6 +114,41 @@ fn shrunken(corners: [Point], stitch: F64) -> List<Point> {
   run
 }
 
+// How far along a line each of its holes is. The last stitch is whatever is left over.
+fn spacing(length: F64, stitch: F64) -> List<F64> {
+  count = (length / stitch).ceil().to_int_clamped(1, 999)
+  List.filled_by(count, i => F64(i) * stitch) + [length]
+}
+
+test "a straight line reaches its end, wherever it lies between the grid's lines" {
+  (shortest, stitch) = (each(3, 4, 7), each(0.7, 1.0, 1.5, 2.0, 2.5, 3.0, 3.5, 5.0))
+  (x, y) = each((0.0, 0.0), (0.4, 0.1), (0.5, 0.5))
+  for slope in 0..360 {
+    angle = F64(slope).to_radians()
+    for length in shortest + 2..5 * shortest {
+      run = spacing(F64(length), stitch)
+        .map(along => rounded(x + along * angle.cos(), y + along * angle.sin()))
+      expect merged(run, shortest).last() == run.last()
+    }
+  }
+}
+
+test "a ring of radius 5 or more is closed, wherever it starts" {
+  (shortest, stitch) = (each(2, 3, 4, 7), each(0.7, 1.0, 1.5, 2.0, 2.5, 3.0, 3.5, 4.0, 5.0))
+  (x, y) = each((0.0, 0.0), (0.4, 0.1), (0.5, 0.5))
+  for size in [5.0, 5.5, 6.0, 7.0, 8.0, 12.0, 20.0] {
+    radius = size * F64(max(shortest, 4)) / 4.0
+    for start in 0..360 {
+      ring = spacing(radius * F64(360).to_radians(), stitch).map(along => {
+        angle = F64(start).to_radians() + along / radius
+        rounded(x + radius * angle.cos(), y + radius * angle.sin())
+      })
+
+      expect merged(ring, shortest).last() == ring.last()
+    }
+  }
+}
+
 const tip = Point(0, 0)
 
 test "a right angle or a sharper one keeps its tip, at every slope" {
