@@ -33,8 +33,9 @@
 - A knot of tiny stitches becomes one hole. If it reaches `--min-stitch` from that hole, its turns
   count as corners, so it keeps more holes the longer it goes on.
 - Merging wins when a tiny stitch joins two corners. A corner closer than `--min-stitch` to the corner
-  before it, or a first corner that close to the start of its run, merges with that. So does the end
-  of a run, which then stops that much short.
+  before it, or a first corner that close to the start of its run, merges with that. The end of a
+  run merges into its start or a sharp corner in the same way, and the run then stops that much short.
+  README.md says which corners are sharp enough.
 - Where rounding blurs a corner's tip, the hole beside it may be kept instead. That happens at blunt
   corners, with stitches of a unit or less, and with a `--min-stitch` of 2. A corner whose side is
   under one and a half times `--min-stitch` may merge into a hole near it, and so may both turns of

@@ -52,6 +52,20 @@ Lengths are straight-line distances in grid units. The defaults suit a unit of 0
 It exits with 1 for a bad line, with 2 for a bad option or unreadable input, and with 101 if it can't
 write. After any of those, the output is incomplete and shouldn't be sewn.
 
+## Corners and ends
+
+A run is the sewing between jumps or cuts. Merging keeps its exact end, unless that's closer than
+`--min-stitch` to a sharp corner just before it, or the whole run is that close to its start. Then
+the sewing stops there, and a jump makes up the difference.
+
+A bend near the end could be a corner or just rounding. It counts as a sharp corner if it's 2 or more
+from the end, and turns by a right angle or more as seen from the last kept hole and every hole since.
+Any other bend gives way to the end, unless that would make a tiny stitch. That rule has two limits:
+
+- A right angle that close to the end may be lost, if rounding has blunted it.
+- A ring may be left open if its radius is under 5, or under 1.25 times `--min-stitch`. So may one
+  with so few stitches that it really does end with a right angle.
+
 ## Thinning
 
 A crest that's shrunk to 40% keeps all its rows, so it has 2.5 times the thread for its area.
@@ -139,8 +153,8 @@ exits with 0 once it has refused a line.
 Each of the next three is proved of one stage alone, so a later stage may still move a hole. That the
 stages pass each other the right holes is only tested.
 
-- Thinning takes the holes that merging leaves in one run, which is the sewing between jumps or cuts.
-  It moves none, keeps the first and last, and only loses those of the rows that it drops and counts.
+- Thinning takes the holes that merging leaves in one run. It moves none, keeps the first and last,
+  and only loses those of the rows that it drops and counts.
   Both ends of a dropped row are within `--row-gap` of the line through two holes that the run keeps,
   and within three times that of one of the two. That the row is straight between its ends is only
   tested.
@@ -157,6 +171,8 @@ stages pass each other the right holes is only tested.
   or the hole beside it. At 4 and 7 it also keeps two corners in a row, in the N and T shapes that
   are tested. Other lines that double back can lose a corner (see REVIEWS.md). Easing may then move a
   crowded corner.
+- That straight lines and rings reach their exact end, at every degree of slope and with stitches of
+  0.7 to 5. Easing may then move a crowded end.
 - That the right holes are joined. On generated designs and options, with thinning off, the sewing
   apart from its locks keeps within `--min-stitch` plus `--max-nudge` of the design's lines, give or
   take rounding, and has no more breaks than the design. With nothing to merge or ease, it's on those

@@ -88,6 +88,11 @@ pub fn Point.is_sharp_turn(self, before: Point, after: Point) -> Bool {
   (@x - before.x) * (after.x - @x) + (@y - before.y) * (after.y - @y) < 0
 }
 
+// Whether it turns by less than a right angle.
+pub fn Point.is_blunt_turn(self, before: Point, after: Point) -> Bool {
+  (@x - before.x) * (after.x - @x) + (@y - before.y) * (after.y - @y) > 0
+}
+
 pub proof fn triangle_inequality(from: Point, via: Point, to: Point, first: Int, second: Int) {
   require first >= 0, second >= 0, spans_under(from, via, first), spans_at_most(via, to, second)
   claim spans_under(from, to, first + second)

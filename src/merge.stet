@@ -11,12 +11,16 @@ import ./limits { Minimum }
 // Rounding to the grid can put a hole of a straight line this far off it.
 const grid_noise = 1.0
 
+// Rounding can point a step that's shorter than this in almost any direction.
+const clear_step = 2
+
 pub type Merger {
   pub readonly shortest: Minimum,
   pub readonly kept: Point,  // The last hole that was kept.
   pub readonly last: Point,  // The last hole that was added.
   // The holes that are neither kept nor merged yet, in order.
   pub readonly held: List<Point> = [],
+  merged: List<Point> = [],  // The holes after `kept` that have merged into it.
 }
   claim @held.size == 0 or not spans_under(@kept, @held[0], @shortest)
 
@@ -35,9 +39,14 @@ pub fn Merger.add(edit self, hole: Point) -> List<Point> {
   previous = replace(edit @last, hole)
   is_full_stitch = not @is_near(previous, hole)
   var settled = List<Point>()
-  while not @held.is_empty() and @is_settled_by(hole, is_full_stitch) { settled.push(@keep_next()) }
+  while not @held.is_empty() and @is_settled_by(hole, is_full_stitch) {
+    settled.push(@keep(@choose()))
+  }
 
-  if @held.is_empty() and @is_near(@kept, hole) { return settled }
+  if @held.is_empty() and @is_near(@kept, hole) {
+    _ = @merged.push_unique(hole)
+    return settled
+  }
 
   // A needle may dither over the same holes for any time, so only the last of those is held again.
   if @held.has(hole) and @held[..@held.size - 1].has(@held[@held.size - 1]) { _ = @held.pop() }
@@ -45,20 +54,15 @@ pub fn Merger.add(edit self, hole: Point) -> List<Point> {
   settled
 }
 
-// Returns the rest of the holes to keep. The run's end is one, unless it's near the last kept hole.
+// Returns the rest of the holes to keep. The run's end is one, unless it merges into a sharp
+// corner, or into a hole that's been kept already.
 pub fn Merger.finish(edit self) -> List<Point> {
   claim @last == old @last and @kept == (result.last() else old @kept)
   claim @shortest == old @shortest and is_spaced(old @kept, result, @shortest)
   claim @held.size == 0 and @accounts_for(old @held, result)
 
   var settled = List<Point>()
-  while not @held.is_empty() and not @merges_into_end() { settled.push(@keep_next()) }
-
-  if not @held.is_empty() {
-    @held.clear()
-    @kept = @last
-    settled.push(@last)
-  }
+  while not @held.is_empty() { settled.push(@keep(@choose_at_end())) }
 
   settled
 }
@@ -81,14 +85,15 @@ fn Merger.is_settled_by(self, hole: Point, is_full_stitch: Bool) -> Bool {
   is_full_stitch and not @is_near(@held[0], hole)
 }
 
-fn Merger.merges_into_end(self) -> Bool {
-  not @is_near(@kept, @last)
-    and @held.all(hole => @is_near(@last, hole))
-    and find_corner(@kept, @held, @last) is none
+// Whether the held hole at `at` is a full stitch away, and all those before it can merge into it.
+fn Merger.can_keep(self, at: Int) -> Bool {
+  0 <= at < @held.size
+    and not @is_near(@kept, @held[at])
+    and @held[..at].all(hole => @is_near(@held[at], hole))
 }
 
-fn Merger.keep_next(edit self) -> Point {
-  require not @held.is_empty()
+fn Merger.keep(edit self, at: Int) -> Point {
+  proved require @can_keep(at)
   claim @shortest == old @shortest and @last == old @last
   claim @kept == result and not spans_under(old @kept, result, @shortest)
   claim every hole in old @held { @held.has(hole) or spans_under(result, hole, @shortest) }
@@ -96,34 +101,66 @@ fn Merger.keep_next(edit self) -> Point {
   // Only the first few holes go, and never none, or the callers would loop forever.
   claim @held.size < old @held.size and @held == (old @held).last_items(@held.size)
 
-  kept = if @held.size == 1 { @held[0] } else { @choose() }
-  count = @held.find_where(hole => not @is_near(kept, hole)) else @held.size
+  count = @find_exit(@held, at) else @held.size
+  @kept = @held[at]
+  @merged.clear()
+  @merged.extend(@held[at + 1..count])
   @held.remove_range(0, count)
-  @kept = kept
-  kept
+  @kept
 }
 
-// Narrows the held holes down to the next one to keep. All of those before it are near it.
-fn Merger.choose(self) -> Point {
+// Finds the first hole after the one at `at` that isn't near it.
+fn Merger.find_exit(self, holes: [Point], at: Int) -> Int? {
+  require 0 <= at < holes.size
+
+  at + 1 + try holes[at + 1..].find_where(hole => not @is_near(holes[at], hole))
+}
+
+// Once the run has ended, only a sharp corner is kept in place of its end.
+fn Merger.choose_at_end(self) -> Int {
   require not @held.is_empty()
-  claim not spans_under(@kept, result, @shortest) and spans_under(result, @held[0], @shortest)
+  claim @can_keep(result)
+
+  (at, end) = (@choose(), @held.size - 1)
+  if @find_exit(@held, at) is not none or @turns_sharply_to_end(at) { return at }
+  if not @is_near(@held[0], @last) { return 0 }
+  if @can_keep(end) { end } else { at }
+}
+
+// Rounding can make a right angle of any three holes on a small ring, so the turn has to be that
+// sharp from every hole on the way in.
+fn Merger.turns_sharply_to_end(self, at: Int) -> Bool {
+  require 0 <= at < @held.size
+
+  corner = @held[at]
+  way_in = [@kept] + @merged + @held[..at]
+  not corner.is_closer_than(clear_step, @last)
+    and not way_in.any(hole => corner.is_blunt_turn(hole, @last))
+}
+
+// Narrows the held holes down to the next one to keep, and returns its position.
+fn Merger.choose(self) -> Int {
+  require not @held.is_empty()
+  claim @can_keep(result)
+
+  if @held.size == 1 { return 0 }
 
   // A needle that's come back near the kept hole has turned around, and that turn is kept first.
   back = @held.find_where(hole => @is_near(@kept, hole)) else @held.size
   var holes = @held[..back], after = @held.get(back) else @last
   loop {
-    invariant holes.size > 0 and holes[0] == @held[0]
+    invariant holes.size > 0 and holes.is_prefix_of(@held)
     invariant every hole in holes { not spans_under(@kept, hole, @shortest) }
 
-    at = find_corner(@kept, holes, after) else return holes[0]
+    at = find_corner(@kept, holes, after) else return 0
     corner = holes[at]
-    if holes[at..].find_where(hole => not @is_near(corner, hole)) is some(count) {
+    if @find_exit(holes, at) is some(exit) {
       // The needle may have turned again since, so look again from nearer.
-      after = holes[at + count]
-      holes = holes[..at + count]
+      after = holes[exit]
+      holes = holes[..exit]
     } else {
       // A hole that's too far back to merge into the corner has to be settled first.
-      earlier = holes[..at].find_last_where(hole => not @is_near(corner, hole)) else return corner
+      earlier = holes[..at].find_last_where(hole => not @is_near(corner, hole)) else return at
       after = corner
       holes = holes[..earlier + 1]
     }

@@ -56,6 +56,17 @@ test "a corner is kept just before the end of a run" {
   expect merged(points([(0, 0), (20, 0), (20, 3)])) == points([(0, 0), (20, 0)])
 }
 
+test "a run only stops short at a turn of a right angle or more, that's 2 or more from its end" {
+  side = each(points([(0, 0), (20, 0)]), points([(0, 0), (15, 0), (17, 0), (20, 0)]))
+  for end in points([(20, 2), (19, 3), (18, 0)]) {
+    expect merged(side + [end]).last() == Point(20, 0)
+  }
+
+  for end in points([(21, 3), (22, 2), (20, 1), (19, 1)]) {
+    expect merged(side + [end]).last() == end
+  }
+}
+
 test "shapes of tiny stitches keep every corner, at any size" {
   side = i16(each(6..40))
   corners = each(
