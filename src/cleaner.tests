@@ -253,6 +253,16 @@ test "the design's jumps in a row don't ask for a cut" {
       + "jump 57 0, jump 57 0, jump 57 0, jump 60 5"
 }
 
+test "a design's cut that's written as jumps is kept, and fewer jumps aren't a cut" {
+  design = "0 0, 21 0, jump 21 0, jump 21 0, jump 21 0, jump 46 0, 67 0, jump 72 0, jump 77 0, "
+    + "98 0, jump 108 0, 129 0"
+  expect cleaned(design, cutting_by(3))
+    == "jump 0 0, 0 0, 7 0, 14 0, 7 0, 0 0, 21 0, 14 0, 7 0, 14 0, 21 0, "
+      + "jump 21 0, jump 21 0, jump 21 0, jump 46 0, 46 0, 53 0, 60 0, 53 0, 46 0, 67 0, "
+      + "jump 77 0, 77 0, 98 0, jump 108 0, 108 0, 129 0, 122 0, 115 0, 122 0, 129 0, "
+      + "jump 129 0, jump 129 0, jump 129 0"
+}
+
 test "a machine that cuts at every jump gets locks at a short one too" {
   design = "0 0, 14 0, jump 30 0, 44 0"
   expect cleaned(design, cutting_by(1))
