@@ -49,6 +49,9 @@ pub fn Cleaner.add(edit self, move: Move) -> List<Move> {
   claim @machine().is_safe and @machine().colors == @design().colors
   claim if move is :color(_) | :cut { @has_caught_up() }
 
+  // The thread is cut wherever the design's own jumps would have made the machine cut it.
+  claim if @limits().cut_jumps >= 2 and @design().jumps >= @limits().cut_jumps { @has_caught_up() }
+
   // A long jump of the design is cut, and is never sewn in pieces.
   claim if move is :jump(to) and @design().marks.last() is some(last) {
     spans_at_most(last.at, to, @limits().max_jump) or @has_caught_up()
@@ -74,7 +77,7 @@ pub fn Cleaner.add(edit self, move: Move) -> List<Move> {
 pub fn Cleaner.finish(edit self) -> List<Move> {
   proved require @is_ready()
   claim @returned() == (old self).returned() + result and @limits() == (old self).limits()
-  claim @design() == (old self).design()
+  claim @design() == (old self).design().after(:cut)
   claim @machine().is_safe and @machine().colors == @design().colors and @has_caught_up()
 
   @add(:cut)

@@ -775,3 +775,34 @@ test "a machine that cuts at every jump only gains a cut for each jump that had 
     == plain.count(move => move is :cut) + uncut_jumps
   if uncut_jumps == 0 { expect output == with_cuts_as_jumps(plain, 1) }
 }
+
+// Some short jumps, which often go nowhere, and then what ends them.
+data Pause { jumps: List<(Twitch, Twitch)?>, then: Step }
+
+fn Pause.steps(self) -> List<Step> {
+  jumps = @jumps.map(offset => Step.jump(:tiny(offset?.0 else 0, offset?.1 else 0)))
+  [Step.stitches([:long(20, 0)])] + jumps + [@then] + jumps
+}
+
+// Adds a `cut` line wherever the design's last `count` moves were all jumps.
+fn with_jumps_as_cuts(design: [Move], count: CutJumps) -> List<Move> {
+  var edited = List<Move>()
+  for move in design {
+    edited.push(move)
+    if edited.last_items(count).count(each => each is :jump(_)) == count { edited.push(:cut) }
+  }
+
+  edited
+}
+
+test "any design is cut where its jumps would have made the machine cut, and nowhere else" (
+  pauses: List<Pause>,
+  choices: Choices,
+) {
+  design = design_of(pauses.flat_map(pause => pause.steps()))
+  limits = each(defaults, choices.limits())
+  for cut_jumps in 2..=9 {
+    expect clean(design, Limits { ..limits, cut_jumps })
+      == with_cuts_as_jumps(clean(with_jumps_as_cuts(design, cut_jumps), limits), cut_jumps)
+  }
+}

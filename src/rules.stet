@@ -11,10 +11,11 @@ pub spec data Design {
   at: Point?,
   marks: List<Mark>,  // Both ends of every stitch.
   colors: List<Text>,
+  jumps: Int,  // How many in a row it ends with.
 }
 
 pub spec fn read_design(stream: [Move]) -> Design {
-  last = stream.last() else return Design { at: none, marks: [], colors: [] }
+  last = stream.last() else return Design { at: none, marks: [], colors: [], jumps: 0 }
   read_design(stream[..stream.size - 1]).after(last)
 }
 
@@ -25,10 +26,11 @@ pub spec fn Design.after(self, move: Move) -> Design {
       ..self,
       at: to,
       marks: @marks + [Mark { at: @at else to, layer }, Mark { at: to, layer }],
+      jumps: 0,
     }
-    :jump(to) => Design { ..self, at: to }
-    :color(name) => Design { ..self, colors: @colors + [name] }
-    :cut => self
+    :jump(to) => Design { ..self, at: to, jumps: @jumps + 1 }
+    :color(name) => Design { ..self, colors: @colors + [name], jumps: 0 }
+    :cut => Design { ..self, jumps: 0 }
   }
 }
 
