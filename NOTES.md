@@ -1,10 +1,7 @@
 # Notes
 
 ## Open questions
-- **What should a short jump become with `--cut-jumps 1`?** The ticket leaves it as one `jump`, but a
-  machine that's set to 1 would cut there, with no locks, against rule 2. So here it's locked and cut
-  as a long jump is. It could be sewn as a stitch instead, which would save the cut and its locks, but
-  would sew a line that the design doesn't have.
+None.
 
 ## Rules that must always hold
 1. No sewn stitch is longer than the maximum.
@@ -24,7 +21,8 @@
    It moves no hole, and keeps each run's first and last.
 9. Only a short stretch of the design is held at a time, however long a row or a run is.
 10. With `--cut-jumps` above 0, the output has no `cut` line, and a machine that's set to that number
-    makes every cut that the crest needs.
+    makes every cut that the crest needs. From 2 up, that includes each cut that the design writes as
+    that many jumps in a row.
 
 ## Other rules
 - A run is the sewing between jumps or cuts. It starts with a hole where the jump landed, or where
@@ -46,7 +44,7 @@
 - A `cut` with no thread to cut is dropped, and so is a design's jump that goes nowhere. A color is
   kept even if it repeats or sews nothing.
 - With `--cut-jumps N`, each cut that isn't dropped is written as N jumps to the hole just made. A jump
-  that follows is still written, and isn't one of the N. Jumps in a row in the input ask for no cut.
+  that follows is still written, and isn't one of the N.
 - With `--cut-jumps 1`, a jump that's merged away still isn't cut, since the machine never meets it.
 - A lock goes two steps along the neighboring stitch and back, or one step if that stitch is short
   or two would be tiny. If there's no stitch to follow, it goes sideways, and may show.

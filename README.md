@@ -47,7 +47,7 @@ Lengths are straight-line distances in grid units. The defaults suit a unit of 0
 | `--crowd-holes N` | 3 | How many holes a spot takes before the next is moved aside |
 | `--max-nudge N` | 3 | How far a hole may be moved aside, up to 100. 0 turns that off |
 | `--row-gap N` | 0 | Rows this close are thinned out, up to 100. 0 turns that off |
-| `--cut-jumps N` | 0 | Each cut is written as this many jumps, up to 9. 0 writes `cut` |
+| `--cut-jumps N` | 0 | A cut is this many jumps in a row, up to 9. 0 writes `cut` |
 
 It exits with 1 for a bad line, with 2 for a bad option or unreadable input, and with 101 if it can't
 write. After any of those, the output is incomplete and shouldn't be sewn.
@@ -115,7 +115,9 @@ After the lock at `21 0`, this ends with three jumps for the cut, and then the d
     jump 21 0
     jump 200 0
 
-The input may still have `cut` lines, and jumps in a row there don't ask for a cut.
+The input may have its cuts written either way. With `--cut-jumps N` from 2 to 9, N jumps in a row
+are read as if a `cut` line followed them. Jumps that go nowhere count. Any other move restarts the
+count, but blank lines and comments don't.
 
 A machine that's set to 1 cuts at every jump. So with `--cut-jumps 1`, a short jump gains a cut and
 its locks too, whatever `--max-jump` is. A tiny jump is still merged away.
@@ -138,7 +140,8 @@ is all the sewing from one cut to the next.
   last hole.
 - After each color change, cut and long jump of the design, and at its end, the thread has been cut
   and the needle is exactly where the design's is. A jump is long if it ends further than
-  `--max-jump` from the design's last stitch.
+  `--max-jump` from the design's last stitch. With `--cut-jumps` from 2 to 9, that many jumps in a
+  row count as a cut.
 - The colors come out in the same order, with none lost or added.
 - With `--cut-jumps` above 0, no move is a `cut`. The rules above then hold on a machine that cuts at
   that many jumps in a row, counting those that go nowhere. It only ever cuts a thread at its last
@@ -184,7 +187,7 @@ stages pass each other the right holes is only tested.
 - That a lock lies on the stitch beside it.
 - That a crowded hole goes to the nearest of its best places.
 - That the thread isn't cut where it needn't be.
-- That `--cut-jumps` writes no spare jumps, and changes nothing but the cuts. With 1, the same goes
-  for a design that had no uncut jump, and any other gains one cut for each.
+- That `--cut-jumps` writes no spare jumps, and changes nothing but how cuts are read and written.
+  With 1, a design also gains one cut for each jump that would have kept its thread.
 - That the options and the text are read correctly and to the end, that each move is cleaned just
   once and in order, and how a move is spelled in the output.

@@ -4,7 +4,7 @@
 import ./divide { divide }
 import ./ease { Link, suits }
 import ./grid { Point, is_spaced, spans_at_most, spans_under, triangle_inequality }
-import ./limits { Limits }
+import ./limits { CutJumps, Limits }
 import ./merge { Merger }
 import ./moves { Move }
 import ./needle { Needle }
@@ -19,6 +19,7 @@ pub type Cleaner {
   dropped: ProofOnly<List<Mark>> = proof_only([]),  // The holes that `tally` counts.
   pub readonly tally: Tally = Tally {},  // What thinning dropped from the runs that have ended.
   position: Point? = none,  // Where the design's last stitch or jump ended.
+  jumps: CutJumps = 0,  // How many in a row it ends with, up to the number that makes a cut.
   run: Merger? = none,  // The sewing since the last jump or cut.
   thinner: Thinner? = none,  // The same run's merged holes, if thinning is on.
   planned: Planned? = none,  // The next hole, which can't be eased until the one after is known.
@@ -59,7 +60,10 @@ pub fn Cleaner.add(edit self, move: Move) -> List<Move> {
 
   match move {
     :stitch(to) => @stitch(to)
-    :jump(to) => @jump(to)
+    :jump(to) => {
+      @jump(to)
+      if @cuts_at_next_jump() { @cut() }
+    }
     :cut => @cut()
     :color(name) => {
       @cut()
@@ -69,6 +73,7 @@ pub fn Cleaner.add(edit self, move: Move) -> List<Move> {
 
   prove @is_in_step()
   prove every mark in (old self).design().marks { @covers(mark) or @holds(mark) }
+  @jumps = if move is :jump(_) { min(@jumps + 1, @limits().cut_jumps) } else { 0 }
   @given = proof_only(@given + [move])
   @needle.take_moves()
 }
@@ -82,6 +87,9 @@ pub fn Cleaner.finish(edit self) -> List<Move> {
 
   @add(:cut)
 }
+
+// One jump alone never asks for a cut, so that a tiny one can still be merged away.
+fn Cleaner.cuts_at_next_jump(self) -> Bool { 2 <= @limits().cut_jumps <= @jumps + 1 }
 
 fn Cleaner.stitch(edit self, to: Point) {
   proved require @is_in_step()
@@ -302,6 +310,7 @@ pub spec fn Cleaner.is_ready(self) -> Bool {
   @is_in_step()
     and @needle.output.unsent.size == 0
     and @position == design.at
+    and @jumps == min(design.jumps, @limits().cut_jumps)
     and @machine().colors == design.colors
     and (@run is none or @run?.last == design.marks.last()?.at)
     and every mark in design.marks { @covers(mark) or @holds(mark) }

@@ -247,10 +247,17 @@ test "the jump that follows a cut doesn't count toward it" {
       + "jump -9 5"
 }
 
-test "the design's jumps in a row don't ask for a cut" {
+test "jumps in a row ask for a cut, even if they're short and go somewhere" {
   expect cleaned("0 0, 21 0, jump 26 0, jump 31 0, jump 36 0, 57 0, jump 60 5", cutting_by(3))
-    == "jump 0 0, 0 0, 7 0, 14 0, 7 0, 0 0, 21 0, jump 36 0, 36 0, 57 0, 50 0, 43 0, 50 0, 57 0, "
-      + "jump 57 0, jump 57 0, jump 57 0, jump 60 5"
+    == "jump 0 0, 0 0, 7 0, 14 0, 7 0, 0 0, 21 0, 14 0, 7 0, 14 0, 21 0, "
+      + "jump 21 0, jump 21 0, jump 21 0, jump 36 0, 36 0, 43 0, 50 0, 43 0, 36 0, "
+      + "57 0, 50 0, 43 0, 50 0, 57 0, jump 57 0, jump 57 0, jump 57 0, jump 60 5"
+}
+
+test "jumps in a row ask for no cut if --cut-jumps is 0 or 1" {
+  (cut_jumps, cut) = each((0, "cut"), (1, "jump 42 0"))
+  expect cleaned("0 0, 21 0, jump 21 0, jump 21 0, jump 21 0, 42 0", cutting_by(cut_jumps))
+    == "jump 0 0, 0 0, 7 0, 14 0, 7 0, 0 0, 21 0, 42 0, 35 0, 28 0, 35 0, 42 0, {cut}"
 }
 
 test "a design's cut that's written as jumps is kept, and fewer jumps aren't a cut" {
@@ -720,8 +727,8 @@ test "writing any design's cuts as jumps changes nothing else" (
 ) {
   design = design_with_hops(steps, hops) + stitches(patch.run(1))
   limits = Limits { ..each(defaults, choices.limits()), row_gap }
-  (output, tally) = clean_and_count(design, limits)
   for cut_jumps in 2..=9 {
+    (output, tally) = clean_and_count(with_jumps_as_cuts(design, cut_jumps), limits)
     expect clean_and_count(design, Limits { ..limits, cut_jumps })
       == (with_cuts_as_jumps(output, cut_jumps), tally)
   }

@@ -120,6 +120,18 @@ test "--cut-jumps works along with --row-gap and its count" with scenarios {
   })
 }
 
+test "blank lines and comments don't break up a cut that's written as jumps" with scenarios {
+  input = "jump 5 5\njump 0 0\nstitch 21 0\njump 22 1\n\n# trim\njump 21 0\nstitch 21 21\n"
+  with_tool(() => {
+    expect run_command("--cut-jumps 2", input: input) == CommandResult {
+      stdout: "jump 5 5\njump 0 0\nstitch 0 0\nstitch 7 0\nstitch 14 0\nstitch 7 0\nstitch 0 0\n"
+        + "stitch 21 0\nstitch 14 0\nstitch 7 0\nstitch 14 0\nstitch 21 0\njump 21 0\njump 21 0\n"
+        + "stitch 21 0\nstitch 21 7\nstitch 21 14\nstitch 21 7\nstitch 21 0\nstitch 21 21\n"
+        + "stitch 21 14\nstitch 21 7\nstitch 21 14\nstitch 21 21\njump 21 21\njump 21 21\n",
+    }
+  })
+}
+
 test "--cut-jumps has to be a whole number from 0 to 9" with scenarios {
   count = each("10", "-1", "2.5", "three", "")
   with_tool(() => {
