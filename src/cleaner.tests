@@ -121,6 +121,17 @@ test "a small O is closed" {
     == "jump 1 6, 1 6, -3 5, 1 6, -3 5, -6 2, -6 -2, -3 -5, 1 -5, 5 -3, 6 1, 1 6, 4 3, 1 6, cut"
 }
 
+test "a triple-stitched V keeps its tip and its end" {
+  design = each(
+    "9 -3, 6 -2, 3 -1, 0 0, 3 2, 5 3, 8 5",
+    "9 -3, 6 -2, 9 -3, 6 -2, 3 -1, 6 -2, 3 -1, 0 0, 3 -1, 0 0, "
+      + "3 2, 0 0, 3 2, 5 3, 3 2, 5 3, 8 5, 5 3, 8 5",
+  )
+
+  expect cleaned(design)
+    == "jump 9 -3, 9 -3, 5 -1, 0 0, 5 -1, 9 -3, 0 0, 8 5, 4 3, 0 0, 4 3, 8 5, cut"
+}
+
 test "locks don't stray along a short jump between two lone holes" {
   expect cleaned("0 0, jump 22 2, 22 2")
     == "jump 0 0, 0 0, 4 0, 8 0, 4 0, 0 0, jump 22 2, 22 2, 18 2, 14 2, 18 2, 22 2, cut"
