@@ -273,3 +273,36 @@ test "each hole merges in its turn, and not into an earlier stroke" (steps: [(Tw
     expect at < kept.size
   }
 }
+
+// Sews each stitch forward, and then back and forward this many times.
+fn retraced(run: [Point], times: Int) -> List<Point> {
+  var holes: List<Point> = [run[0]]
+  for i in 1..run.size {
+    holes.push(run[i])
+    for _ in 0..times { holes.extend(run[i - 1..i + 1]) }
+  }
+
+  holes
+}
+
+test "any run keeps the same holes, in order, however often its stitches are retraced" (
+  steps: [(Twitch, Twitch)],
+) {
+  (run, shortest) = (wander(steps), each(1, 2, 4, 7))
+  (once, bold) = (merged(run, shortest), merged(retraced(run, each(1, 2)), shortest))
+  expect bold.last() == once.last()
+
+  var found = 0
+  for hole in bold {
+    if once.get(found) == hole { found += 1 }
+  }
+
+  expect found == once.size
+  if steps.all(((x, y)) => x * x + y * y < shortest * shortest) { expect bold == once }
+}
+
+test "triple stitch with nothing tiny is left alone" (steps: [(Twitch, Twitch)]) {
+  full = steps.filter(((x, y)) => x * x + y * y >= 16)
+  run = retraced(wander(full), each(1, 2))
+  expect merged(run) == run
+}
