@@ -66,6 +66,9 @@ Any other bend gives way to the end, unless that would make a tiny stitch. That 
 - A ring may be left open if its radius is under 5, or under 1.25 times `--min-stitch`. So may one
   with so few stitches that it really does end with a right angle.
 
+An outline in triple stitch, with each stitch sewn forward, back and forward, keeps the corners and
+the end that it keeps when sewn once. Where its stitches are tiny, the merged ones are sewn just once.
+
 ## Thinning
 
 A crest that's shrunk to 40% keeps all its rows, so it has 2.5 times the thread for its area.
@@ -176,6 +179,8 @@ stages pass each other the right holes is only tested.
   crowded corner.
 - That straight lines and rings reach their exact end, at every degree of slope and with stitches of
   0.7 to 5. Easing may then move a crowded end.
+- That triple stitch keeps every hole that merging keeps of the same run sewn once, and is left alone
+  if nothing in it is tiny.
 - That the right holes are joined. On generated designs and options, with thinning off, the sewing
   apart from its locks keeps within `--min-stitch` plus `--max-nudge` of the design's lines, give or
   take rounding, and has no more breaks than the design. With nothing to merge or ease, it's on those

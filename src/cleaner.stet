@@ -353,7 +353,6 @@ spec fn Cleaner.loses_none(self, before: Cleaner) -> Bool {
 spec fn Cleaner.is_in_step(self) -> Bool {
   run = @run else return @thinner is none and @planned is none and @needle.hole() is none
   @is_merging()
-    and @has_taken(run.last)
     and @can_sew_planned()
     and @position is some(at)
     and spans_at_most(run.last, at, @limits().max_jump)
@@ -363,6 +362,8 @@ spec fn Cleaner.is_merging(self) -> Bool {
   @run is some(run)
     and run.shortest == @limits().min_stitch
     and @last_merged() == run.kept
+    and @has_taken(run.last)
+    and @has_taken(run.previous)
     and @follows_thinner()
 }
 

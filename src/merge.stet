@@ -16,8 +16,10 @@ const clear_step = 2
 
 pub type Merger {
   pub readonly shortest: Minimum,
-  pub readonly kept: Point,  // The last hole that was kept.
-  pub readonly last: Point,  // The last hole that was added.
+  pub readonly kept: Point,        // The last hole that was kept.
+  pub readonly last: Point,        // The last hole that was added.
+  pub readonly previous: Point,    // Where the needle was before `last`.
+  is_stepping_back: Bool = false,  // The last stitch undoes the one before, and isn't merged yet.
   // The holes that are neither kept nor merged yet, in order.
   pub readonly held: List<Point> = [],
   merged: List<Point> = [],  // The holes after `kept` that have merged into it.
@@ -26,18 +28,65 @@ pub type Merger {
 
 // The caller sews `start`, which is always kept.
 pub fn Merger.new(start: Point, shortest: Minimum) -> Merger {
-  Merger { shortest, kept: start, last: start }
+  Merger { shortest, kept: start, last: start, previous: start }
 }
 
 // Returns the holes to keep that this one settles.
 pub fn Merger.add(edit self, hole: Point) -> List<Point> {
   claim @last == hole and @kept == (result.last() else old @kept)
   claim @shortest == old @shortest and is_spaced(old @kept, result, @shortest)
-  claim @held.has(hole) or spans_under(@kept, hole, @shortest)
+  claim @previous == if hole == old @last { old @previous } else { old @last }
   claim @accounts_for(old @held, result)
+  claim if hole != old @last and hole != old @previous {
+    @held.has(hole) or spans_under(@kept, hole, @shortest)
+  }
 
-  previous = replace(edit @last, hole)
-  is_full_stitch = not @is_near(previous, hole)
+  if hole == @last { return [] }
+  if hole == @previous { return @retrace() }
+
+  settled = @merge_step_back()
+  @previous = replace(edit @last, hole)
+  settled + @merge_last_stitch()
+}
+
+// Returns the rest of the holes to keep. The run's end is one, unless it merges into a sharp
+// corner, or into a hole that's been kept already.
+pub fn Merger.finish(edit self) -> List<Point> {
+  claim @last == old @last and @kept == (result.last() else old @kept)
+  claim @shortest == old @shortest and is_spaced(old @kept, result, @shortest)
+  claim @held.size == 0 and @accounts_for(old @held, result)
+
+  var settled = @merge_step_back()
+  while not @held.is_empty() { settled.push(@keep(@choose_at_end())) }
+
+  settled
+}
+
+// Goes along the last stitch again, the other way. Triple stitch goes back and forward like this at
+// every hole, and those turns would hide the real corners. So once the needle has come forward
+// again, merging carries on as if it had never left.
+fn Merger.retrace(edit self) -> List<Point> {
+  @previous = replace(edit @last, @previous)
+  @is_stepping_back = not @is_stepping_back
+  if @is_stepping_back or @is_near(@previous, @last) or @held != [@last] { return [] }
+
+  // A full stitch still gets its two extra passes, which leave the needle at the kept hole.
+  [@last, @kept]
+}
+
+// A step back is a stitch like any other, if the needle doesn't come forward again.
+fn Merger.merge_step_back(edit self) -> List<Point> {
+  claim @has_settled(result, old self)
+
+  if replace(edit @is_stepping_back, false) { @merge_last_stitch() } else { [] }
+}
+
+fn Merger.merge_last_stitch(edit self) -> List<Point> {
+  claim @has_settled(result, old self)
+  claim @held.has(@last) or spans_under(@kept, @last, @shortest)
+
+  hole = @last
+  is_full_stitch = not @is_near(@previous, hole)
   var settled = List<Point>()
   while not @held.is_empty() and @is_settled_by(hole, is_full_stitch) {
     settled.push(@keep(@choose()))
@@ -54,24 +103,19 @@ pub fn Merger.add(edit self, hole: Point) -> List<Point> {
   settled
 }
 
-// Returns the rest of the holes to keep. The run's end is one, unless it merges into a sharp
-// corner, or into a hole that's been kept already.
-pub fn Merger.finish(edit self) -> List<Point> {
-  claim @last == old @last and @kept == (result.last() else old @kept)
-  claim @shortest == old @shortest and is_spaced(old @kept, result, @shortest)
-  claim @held.size == 0 and @accounts_for(old @held, result)
-
-  var settled = List<Point>()
-  while not @held.is_empty() { settled.push(@keep(@choose_at_end())) }
-
-  settled
-}
-
 // Each of these holes is still held, or has merged into one that's settled.
 pub spec fn Merger.accounts_for(self, holes: [Point], settled: [Point]) -> Bool {
   every hole in holes {
     @held.has(hole) or any kept in settled { spans_under(kept, hole, @shortest) }
   }
+}
+
+// These holes have been kept since `before`, with no tiny stitch between them, and none was added.
+spec fn Merger.has_settled(self, holes: [Point], before: Merger) -> Bool {
+  (@shortest, @last, @previous) == (before.shortest, before.last, before.previous)
+    and @kept == (holes.last() else before.kept)
+    and is_spaced(before.kept, holes, @shortest)
+    and @accounts_for(before.held, holes)
 }
 
 fn Merger.is_near(self, a: Point, b: Point) -> Bool { a.is_closer_than(@shortest, b) }
@@ -94,7 +138,7 @@ fn Merger.can_keep(self, at: Int) -> Bool {
 
 fn Merger.keep(edit self, at: Int) -> Point {
   proved require @can_keep(at)
-  claim @shortest == old @shortest and @last == old @last
+  claim @shortest == old @shortest and @last == old @last and @previous == old @previous
   claim @kept == result and not spans_under(old @kept, result, @shortest)
   claim every hole in old @held { @held.has(hole) or spans_under(result, hole, @shortest) }
 

@@ -301,6 +301,11 @@ test "any run keeps the same holes, in order, however often its stitches are ret
   if steps.all(((x, y)) => x * x + y * y < shortest * shortest) { expect bold == once }
 }
 
+test "a full stitch keeps its three passes beside a tiny one" {
+  run = retraced(points([(0, 0), (2, 0), (20, 0), (22, 0), (22, 20)]), 1)
+  expect merged(run) == points([(0, 0), (20, 0), (0, 0), (22, 0), (22, 20), (22, 0), (22, 20)])
+}
+
 test "triple stitch with nothing tiny is left alone" (steps: [(Twitch, Twitch)]) {
   full = steps.filter(((x, y)) => x * x + y * y >= 16)
   run = retraced(wander(full), each(1, 2))
