@@ -172,6 +172,24 @@ test "a point in an edge is kept, and each run is thinned by itself" {
       + "105 10, 105 15, 105 20, cut"
 }
 
+test "repeated drops don't wear a point away" {
+  design = "0 0, 0 20, 1 -6, 1 20, 2 -5, 2 20, 3 -4, 3 20, 4 -3, 4 20, 5 -2, 5 20"
+  limits = thinning(5)
+  expect clean_and_count(parsed(design), limits).1 == Tally { rows: 6, holes: 6 }
+  expect cleaned(design, limits)
+    == "jump 0 0, 0 0, 0 7, 0 13, 0 7, 0 0, 0 20, 2 -5, 4 20, 5 -2, 5 20, 5 15, 5 9, 5 15, "
+      + "5 20, cut"
+}
+
+test "an end that was dropped beside an earlier row still holds its edge in place" {
+  design = "0 0, 0 20, 1 0, 1 24, 2 0, 2 23, 3 0, 4 22, 4 0"
+  limits = thinning(5)
+  expect clean_and_count(parsed(design), limits).1 == Tally { rows: 2, holes: 2 }
+  expect cleaned(design, limits)
+    == "jump 0 0, 0 0, 0 7, 0 13, 0 7, 0 0, 0 20, 2 0, 2 23, 3 0, 4 22, 4 0, 4 6, 4 11, 4 6, "
+      + "4 0, cut"
+}
+
 test "a new stitch that's too long is divided" {
   design = "0 0, 0 70, 2 0, 2 70, 4 0, 4 70"
   limits = thinning(4)
