@@ -33,6 +33,14 @@ pub spec fn lies_near_line(at: Point, start: Point, end: Point, length: Int) -> 
   start != end and twice_area * twice_area <= length * length * (width * width + height * height)
 }
 
+pub spec fn lies_near_segment(at: Point, start: Point, end: Point, length: Int) -> Bool {
+  (width, height) = (end.x - start.x, end.y - start.y)
+  along = (at.x - start.x) * width + (at.y - start.y) * height
+  spans_at_most(at, start, length)
+    or spans_at_most(at, end, length)
+    or (0 <= along <= width * width + height * height and lies_near_line(at, start, end, length))
+}
+
 // The stitches from `start` through these holes are each at least `length` long.
 pub spec fn is_spaced(start: Point, holes: [Point], length: Int) -> Bool {
   (holes.size == 0 or not spans_under(start, holes[0], length))
@@ -78,6 +86,8 @@ pub fn Point.is_near_line(self, length: Length, start: Point, end: Point) -> Boo
 // Whether this is within `length` of the segment from `start` to `end`. Unlike a comparison with
 // `squared_distance_to_stitch`, it's exact however long the segment is.
 pub fn Point.is_near_segment(self, length: Length, start: Point, end: Point) -> Bool {
+  claim if result { lies_near_segment(self, start, end, length) }
+
   if not start.is_sharp_turn(self, end) { return @is_within(length, start) }
   if not end.is_sharp_turn(self, start) { return @is_within(length, end) }
   @is_near_line(length, start, end)

@@ -1,5 +1,5 @@
 // The rules of NOTES.md, as a model of a machine that sews the output. Only claims use this.
-import ./grid { Point, lies_near_line, spans_at_most, spans_under }
+import ./grid { Point, lies_near_line, lies_near_segment, spans_at_most, spans_under }
 import ./limits { Limits }
 import ./moves { Move }
 
@@ -153,8 +153,20 @@ pub spec fn is_tiny(from: Point, to: Point, limits: Limits) -> Bool {
   spans_under(from, to, limits.min_stitch)
 }
 
-// A row that thinning dropped, and the ends of the kept row that stands in for it.
-pub spec data DroppedRow { start: Point, holes: List<Point>, beside: (Point, Point) }
+// A row that thinning dropped.
+pub spec data DroppedRow {
+  start: Point,
+  holes: List<Point>,
+  beside: (Point, Point),  // The ends of the kept row that stands in for it.
+  follows: Int,  // Which of the run's remaining row ends comes before its own, on the same edge.
+}
+
+// Its end is near the edge that's left. A run's row ends alternate between its two edges.
+pub spec fn DroppedRow.is_on_edge(self, row_ends: [Point]) -> Bool {
+  0 <= @follows < row_ends.size - 2
+    and @holes.last() is some(end)
+    and lies_near_segment(end, row_ends[@follows], row_ends[@follows + 2], 2)
+}
 
 // Both of its ends are so near the kept row that no patch is bared.
 pub spec fn DroppedRow.is_covered(self, gap: Int) -> Bool {

@@ -26,8 +26,9 @@ pub type Thinner {
   pub readonly given: ProofOnly<List<Point>>,  // The start, and every hole that was added.
   pub readonly kept: ProofOnly<List<Point>>,   // The start, and every hole that was returned.
   pub readonly dropped: ProofOnly<List<DroppedRow>> = proof_only([]),
-  held: List<Point>,          // The last hole that was kept, and then those that aren't settled.
-  ends: List<Int> = [],       // Where in `held` each row ends, but for the open one.
+  row_ends: ProofOnly<List<Point>>,  // The start, and the end of every row that isn't dropped.
+  held: List<Point>,  // The last hole that was kept, and then those that aren't settled.
+  ends: List<Int> = [],  // Where in `held` each row ends, but for the open one.
   is_overlong: Bool = false,  // The open row has too many stitches, so its start isn't held.
 }
   claim @held.size > 0 and @kept.last() == @held.first() and @given.last() == @held.last()
@@ -50,13 +51,31 @@ pub type Thinner {
     row.is_covered(@gap) and @will_keep(row.beside.0) and @will_keep(row.beside.1)
   }
 
+  // No point is worn away.
+  claim every row in @dropped {
+    row.is_on_edge(@row_ends) and row.follows <= @first_row() + 1
+  }
+
+  // Each of `row_ends` has been kept, or is the end of a held row.
+  claim @first_row() >= 0 and (@is_overlong or @row_ends[@first_row()] == @held[0])
+  claim every i in 0..=@first_row() { @kept.has(@row_ends[i]) }
+  claim every i, end in @ends { @row_ends[@first_row() + 1 + i] == @held[end] }
+  claim if @is_overlong { @ends.size == 0 }
+
   claim @tally.rows == @dropped.size and @tally.holes == @dropped_holes().size
 
 pub spec fn Thinner.dropped_holes(self) -> [Point] { @dropped.flat_map(row => row.holes) }
 
 // The caller sews `start`, which is always kept.
 pub fn Thinner.new(start: Point, gap: RowGap, shortest: Minimum) -> Thinner {
-  Thinner { gap, shortest, given: proof_only([start]), kept: proof_only([start]), held: [start] }
+  Thinner {
+    gap,
+    shortest,
+    given: proof_only([start]),
+    kept: proof_only([start]),
+    row_ends: proof_only([start]),
+    held: [start],
+  }
 }
 
 // The last hole that was added.
@@ -83,6 +102,7 @@ pub fn Thinner.finish(edit self) -> List<Point> {
   claim @kept.last() == @given.last()
   claim every hole in @given { @kept.has(hole) or @dropped_holes().has(hole) }
   claim every row in @dropped { @kept.has(row.beside.0) and @kept.has(row.beside.1) }
+  claim every end in @row_ends { @kept.has(end) }
 
   settled = @end_row()
   settled + @keep_all()
@@ -96,8 +116,7 @@ fn Thinner.add(edit self, hole: Point) -> List<Point> {
   if @held.last_items(2) is [before, last] and last.is_sharp_turn(before, hole) {
     settled = @end_row()
   } else if @open_row().size > max_row_stitches {
-    @is_overlong = true
-    settled = @keep_all()
+    settled = @keep_all(is_overlong: true)
   }
 
   @held.push(hole)
@@ -116,10 +135,10 @@ fn Thinner.end(self, row: Int) -> Point {
 fn Thinner.end_row(edit self) -> List<Point> {
   claim @given == old @given and @has_settled(result, old self)
 
-  was_overlong = replace(edit @is_overlong, false)
-  if was_overlong or not is_straight(@open_row()) { return @keep_all() }
+  if @is_overlong or not is_straight(@open_row()) { return @keep_all() }
 
   @ends.push(@held.size - 1)
+  @row_ends = proof_only(@row_ends + [@held[@held.size - 1]])
   if @ends.size != 5 { return [] }
   if not @can_drop() { return @keep_first_row() }
 
@@ -154,6 +173,7 @@ fn Thinner.drop_rows(edit self) {
 
   count = @ends[2] - @ends[0]
   @dropped = proof_only(@dropped + [@dropped_row(1), @dropped_row(2)])
+  @row_ends = proof_only(@row_ends[..@row_ends.size - 4] + @row_ends.last_items(2))
   @tally.add(Tally { rows: 2, holes: count })
   @held.remove_range(@ends[0] + 1, @ends[2] + 1)
   @ends = [@ends[0], @ends[3] - count, @ends[4] - count]
@@ -171,10 +191,14 @@ fn Thinner.keep_first_row(edit self) -> List<Point> {
   settled
 }
 
-fn Thinner.keep_all(edit self) -> List<Point> {
+// This ends the open row, unless that's overlong.
+fn Thinner.keep_all(edit self, is_overlong: Bool = false) -> List<Point> {
   claim @given == old @given and @has_settled(result, old self)
   claim @held.size == 1
 
+  spec ends_row = not is_overlong and (@is_overlong or @open_row().size > 1)
+  @row_ends = proof_only(if ends_row { @row_ends + [@last()] } else { @row_ends })
+  @is_overlong = is_overlong
   settled = copy @held[1..]
   @kept = proof_only(@kept + settled)
   @held.remove_range(0, settled.size)
@@ -198,6 +222,9 @@ pub spec fn Thinner.has_settled(self, holes: [Point], before: Thinner) -> Bool {
     and is_spaced(from, holes, @shortest)
 }
 
+// Where in `row_ends` the first held row starts.
+spec fn Thinner.first_row(self) -> Int { @row_ends.size - 1 - @ends.size }
+
 // The first held row is never dropped.
 spec fn Thinner.will_keep(self, hole: Point) -> Bool {
   @kept.has(hole) or (@ends.first() is some(end) and @held.get(end) == hole)
@@ -214,5 +241,6 @@ spec fn Thinner.dropped_row(self, row: Int) -> DroppedRow {
     start: @end(row - 1),
     holes: @held[@ends[row - 1] + 1..@ends[row] + 1],
     beside: (@held[0], @end(0)),
+    follows: @first_row() + row - 1,
   }
 }

@@ -134,3 +134,18 @@ test "any patch is thinned and counted as the slow model says, and is never bare
     expect kept.any(row => row.covers(gone.start, gap) and row.covers(gone.end(), gap))
   }
 }
+
+test "in any patch, a dropped end is within 2 of the edge that's left" (
+  patch: Patch,
+  gap: SmallGap,
+) {
+  run = patch.run(4)
+  (kept, dropped) = thin_model.split_rows(run, gap, 4)
+  expect thin(run, gap) == [run[0]] + kept.flat_map(row => row.holes)
+  for gone in dropped {
+    edge = kept.filter(row => row.number % 2 == gone.number % 2)
+    before = edge.last_where(row => row.number < gone.number)?.end() else run[0]
+    expect edge.first_where(row => row.number > gone.number) is some(after)
+      and gone.end().squared_distance_to_stitch(before, after.end()) <= 4.0
+  }
+}

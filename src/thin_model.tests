@@ -2,7 +2,7 @@
 import random
 import ./grid { Point }
 
-pub data Row { start: Point, holes: List<Point>, is_plain: Bool }
+pub data Row { number: Int, start: Point, holes: List<Point>, is_plain: Bool }
 
 pub fn Row.end(self) -> Point { @holes[@holes.size - 1] }
 
@@ -36,7 +36,7 @@ fn rows_of(run: [Point]) -> List<Row> {
     is_plain = run[start] != run[i]
       and holes.size <= 100
       and holes.all(hole => near_segment(hole, run[start], run[i], 2))
-    rows.push(Row { start: run[start], holes, is_plain })
+    rows.push(Row { number: rows.size, start: run[start], holes, is_plain })
     start = i
   }
 
