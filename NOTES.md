@@ -18,7 +18,8 @@ None.
    is within 2 of `--lock-stitch`. Even those never pierce the same hole twice in a row.
 8. Thinning never bares a patch. Both ends of every dropped row are within `--row-gap` of the line
    through the ends of a kept row in the same run, and within three times that of one of those ends.
-   It moves no hole, and keeps each run's first and last.
+   It moves no hole, and keeps each run's first and last. Every row end that it drops is within 2 of
+   the segment between the kept ends on either side of it, on its edge.
 9. Only a short stretch of the design is held at a time, however long a row or a run is.
 10. With `--cut-jumps` above 0, the output has no `cut` line, and a machine that's set to that number
     makes every cut that the crest needs. From 2 up, that includes each cut that the design writes as
@@ -70,6 +71,8 @@ None.
   - C, D, E and F are within N of the endless line through A and B.
   - C and E are within 3N of A, and D and F are within 3N of B.
   - C is within 2 of the segment AE, and D is within 2 of the segment BF.
+  - So is every end that's already been dropped between A and E, or B and F, on their edge, even while
+    looking from an earlier first row. A run's row ends alternate between its two edges.
   - A stitch from B to the first hole after D isn't shorter than `--min-stitch`.
 - After a drop, the fourth row starts at B, and thinning looks again from the same first row.
   Otherwise it keeps that row and looks from the next, until fewer than five remain.

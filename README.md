@@ -94,7 +94,7 @@ program succeeds, it ends by counting the dropped rows and their stitches, on st
 NOTES.md has the exact rule. It has these limits:
 
 - Curved rows aren't thinned, and nor are rows of over 100 stitches, or those that make a point or a
-  notch in an edge.
+  notch in an edge. However many rows go, the edge still passes within 2 of each dropped end.
 - Rows are never moved, so slight shrinking may thin nothing.
 - It takes five straight rows together, with no cut, color change or jump between them. A jump that's
   merged away doesn't count.
@@ -160,10 +160,10 @@ Each of the next three is proved of one stage alone, so a later stage may still 
 stages pass each other the right holes is only tested.
 
 - Thinning takes the holes that merging leaves in one run. It moves none, keeps the first and last,
-  and only loses those of the rows that it drops and counts.
-  Both ends of a dropped row are within `--row-gap` of the line through two holes that the run keeps,
-  and within three times that of one of the two. That the row is straight between its ends is only
-  tested.
+  and only loses those of the rows that it drops and counts. Both ends of a dropped row are within
+  `--row-gap` of the line through two holes that the run keeps, and within three times that of one of
+  the two. Each row end that it drops is within 2 of the segment between the kept ends on either side
+  of it, on its edge. Where a row ends, and that it's straight, are only tested.
 - Dividing a stitch spaces its holes evenly along it, to within half a unit in X and in Y.
 - Easing moves a hole by no more than `--max-nudge`, and only to a less crowded place. It leaves the
   hole in the least crowded place in reach that keeps its stitches from being too long or too short.
@@ -187,8 +187,9 @@ stages pass each other the right holes is only tested.
   lines and in order. With thinning on, it's sewn just as a design of only its kept rows would be.
 - Where rows end, which of them are dropped, and that the two kept holes beside a dropped row are the
   ends of one kept row. Generated satins and fills are compared with a slow model of the rule.
-- That thinning stops at cuts, color changes and jumps, and holds at most 501 holes at a time. Also
-  that the runs' counts are added up and printed.
+- That thinning stops at cuts, color changes and jumps, and holds at most 501 holes at a time,
+  besides the places of the ends that it has just dropped. Also that the runs' counts are added up
+  and printed.
 - That a lock lies on the stitch beside it.
 - That a crowded hole goes to the nearest of its best places.
 - That the thread isn't cut where it needn't be.

@@ -2,7 +2,10 @@
 //
 // A drop needs five plain rows together, so a row that isn't plain settles all of those before it.
 // Only plain rows are held, and at most four of those, along with the row that's still open.
-import ./grid { Point, is_spaced, lies_near_line, spans_under }
+//
+// A drop must keep each edge near the ends that it has lost already. Those are remembered once for
+// each place, and all lie along a stretch of at most three times the gap, so there are never many.
+import ./grid { Point, is_spaced, lies_near_line, lies_near_segment, spans_under }
 import ./limits { Minimum, RowGap }
 import ./rules { DroppedRow }
 
@@ -30,6 +33,9 @@ pub type Thinner {
   held: List<Point>,  // The last hole that was kept, and then those that aren't settled.
   ends: List<Int> = [],  // Where in `held` each row ends, but for the open one.
   is_overlong: Bool = false,  // The open row has too many stitches, so its start isn't held.
+  // The ends that were dropped just after the first held row's start, and its end, on their edges.
+  dropped_after_start: List<Point> = [],
+  dropped_after_end: List<Point> = [],
 }
   claim @held.size > 0 and @kept.last() == @held.first() and @given.last() == @held.last()
   claim every i in 1..@held.size { not spans_under(@held[i - 1], @held[i], @shortest) }
@@ -54,6 +60,13 @@ pub type Thinner {
   // No point is worn away.
   claim every row in @dropped {
     row.is_on_edge(@row_ends) and row.follows <= @first_row() + 1
+  }
+
+  // An end is remembered for as long as its edge may still change.
+  claim every row in @dropped {
+    row.holes.last() is some(end)
+      and (row.follows != @first_row() or @dropped_after_start.has(end))
+      and (row.follows != @first_row() + 1 or @dropped_after_end.has(end))
   }
 
   // Each of `row_ends` has been kept, or is the end of a held row.
@@ -149,13 +162,16 @@ fn Thinner.end_row(edit self) -> List<Point> {
 // Whether the second and third of the five held rows can go.
 fn Thinner.can_drop(self) -> Bool {
   proved require @ends.size == 5
-  claim if result { @is_spare(1) and @is_spare(2) }
+  claim if result { @is_spare(1) and @is_spare(2) and @would_keep_edges() }
 
   (a, b, c, d, e, f) = (@held[0], @end(0), @end(1), @end(2), @end(3), @end(4))
   are_close = [c, d, e, f].all(end => end.is_near_line(@gap, a, b))
   are_side_by_side =
     [c, e].all(end => end.is_within(3 * @gap, a)) and [d, f].all(end => end.is_within(3 * @gap, b))
-  has_even_edges = c.is_near_segment(max_bend, a, e) and d.is_near_segment(max_bend, b, f)
+  has_even_edges = c.is_near_segment(max_bend, a, e)
+    and d.is_near_segment(max_bend, b, f)
+    and lie_along(@dropped_after_start, a, e)
+    and lie_along(@dropped_after_end, b, f)
   would_be_tiny = b.is_closer_than(@shortest, @held[@ends[2] + 1])
   prove if are_close {
     lies_near_line(c, a, b, @gap) and lies_near_line(d, a, b, @gap)
@@ -167,7 +183,7 @@ fn Thinner.can_drop(self) -> Bool {
 
 // Drops the second and third rows, so that the fourth starts where the first ends.
 fn Thinner.drop_rows(edit self) {
-  proved require @ends.size == 5 and @is_spare(1) and @is_spare(2)
+  proved require @ends.size == 5 and @is_spare(1) and @is_spare(2) and @would_keep_edges()
   proved require not spans_under(@end(0), @held[@ends[2] + 1], @shortest)
   claim @given == old @given and @has_settled([], old self)
 
@@ -175,6 +191,8 @@ fn Thinner.drop_rows(edit self) {
   @dropped = proof_only(@dropped + [@dropped_row(1), @dropped_row(2)])
   @row_ends = proof_only(@row_ends[..@row_ends.size - 4] + @row_ends.last_items(2))
   @tally.add(Tally { rows: 2, holes: count })
+  _ = @dropped_after_start.push_unique(@held[@ends[1]])
+  _ = @dropped_after_end.push_unique(@held[@ends[2]])
   @held.remove_range(@ends[0] + 1, @ends[2] + 1)
   @ends = [@ends[0], @ends[3] - count, @ends[4] - count]
 }
@@ -188,6 +206,7 @@ fn Thinner.keep_first_row(edit self) -> List<Point> {
   @kept = proof_only(@kept + settled)
   @held.remove_range(0, count)
   @ends = @ends[1..].map(end => end - count)
+  @dropped_after_start = replace(edit @dropped_after_end, [])
   settled
 }
 
@@ -203,6 +222,8 @@ fn Thinner.keep_all(edit self, is_overlong: Bool = false) -> List<Point> {
   @kept = proof_only(@kept + settled)
   @held.remove_range(0, settled.size)
   @ends.clear()
+  @dropped_after_start.clear()
+  @dropped_after_end.clear()
   settled
 }
 
@@ -210,7 +231,11 @@ fn is_straight(row: [Point]) -> Bool {
   require not row.is_empty()
 
   (start, end) = (row[0], row[row.size - 1])
-  start != end and row.all(hole => hole.is_near_segment(max_bend, start, end))
+  start != end and lie_along(row, start, end)
+}
+
+fn lie_along(holes: [Point], start: Point, end: Point) -> Bool {
+  holes.all(hole => hole.is_near_segment(max_bend, start, end))
 }
 
 // These holes have been kept since `before`, with no tiny stitch between them.
@@ -232,6 +257,15 @@ spec fn Thinner.will_keep(self, hole: Point) -> Bool {
 
 spec fn Thinner.is_spare(self, row: Int) -> Bool {
   0 < row < @ends.size and @dropped_row(row).is_covered(@gap)
+}
+
+// Without the second and third rows, each edge would still pass near all the ends that it has lost.
+spec fn Thinner.would_keep_edges(self) -> Bool {
+  @ends.size == 5
+    and every end in @dropped_after_start + [@end(1)] {
+      lies_near_segment(end, @held[0], @end(3), 2)
+    }
+    and every end in @dropped_after_end + [@end(2)] { lies_near_segment(end, @end(0), @end(4), 2) }
 }
 
 spec fn Thinner.dropped_row(self, row: Int) -> DroppedRow {

@@ -15,7 +15,7 @@ pub fn Row.covers(self, end: Point, gap: Int) -> Bool {
 pub fn split_rows(run: [Point], gap: Int, shortest: Int) -> (List<Row>, List<Row>) {
   var rows = rows_of(run), dropped = List<Row>(), first = 0
   while first + 5 <= rows.size {
-    if should_drop(rows[first..first + 5], gap, shortest) {
+    if should_drop(rows[first..first + 5], gap, shortest) and keeps_edges(rows, first, dropped) {
       dropped.extend(rows[first + 1..first + 3])
       rows[first + 3].start = rows[first].end()
       rows.remove_range(first + 1, first + 3)
@@ -52,6 +52,16 @@ fn should_drop(five: [Row], gap: Int, shortest: Int) -> Bool {
     and near_segment(c, a, e, 2)
     and near_segment(d, b, f, 2)
     and dot(b, next, next) >= shortest * shortest
+}
+
+// Every end that's been dropped between A and E is near AE, and likewise for B and F.
+fn keeps_edges(rows: [Row], first: Int, dropped: [Row]) -> Bool {
+  [first, first + 1].all(at => {
+    (from, to) = (rows.get(at - 1)?.number else -1, rows[at + 3].number)
+    dropped
+      .filter(gone => from < gone.number < to and gone.number % 2 == to % 2)
+      .all(gone => near_segment(gone.end(), rows[at].start, rows[at + 3].end(), 2))
+  })
 }
 
 // The dot product of the two ways from `origin`.

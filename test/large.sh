@@ -62,6 +62,12 @@ awk 'BEGIN { for (i = 0; i < 600002; i++) print "stitch", i, i % 2 * 20 }' > des
 check_output 70 4
 [ "$(cat count)" = "thinned: rows=400000 holes=400000" ]
 
+# A million rows that share one spot.
+awk 'BEGIN { for (i = 0; i < 1000002; i++) print "stitch", int(i / 2) % 3, i % 2 * 20 }' > design
+"$PROGRAM" design --row-gap 5 > out 2> count
+check_output 70 4
+[ "$(cat count)" = "thinned: rows=999998 holes=999998" ]
+
 # One row across the whole grid. The count comes after the last move.
 awk 'BEGIN { for (x = -1000000; x <= 1000000; x += 4) print "stitch", x, 0 }' > design
 "$PROGRAM" design > expected
