@@ -132,6 +132,11 @@ test "a triple-stitched V keeps its tip and its end" {
     == "jump 9 -3, 9 -3, 5 -1, 0 0, 5 -1, 9 -3, 0 0, 8 5, 4 3, 0 0, 4 3, 8 5, cut"
 }
 
+test "a small barb keeps both of its corners" {
+  expect cleaned("0 0, -1 -3, -1 -6, -2 -9, -1 -7, 1 -6, 2 -4, 0 -6, -2 -8, -3 -11, -5 -13")
+    == "jump 0 0, 0 0, -1 -4, -2 -9, -1 -4, 0 0, -2 -9, 2 -4, -2 -8, -5 -13, -2 -8, -5 -13, cut"
+}
+
 test "locks don't stray along a short jump between two lone holes" {
   expect cleaned("0 0, jump 22 2, 22 2")
     == "jump 0 0, 0 0, 4 0, 8 0, 4 0, 0 0, jump 22 2, 22 2, 18 2, 14 2, 18 2, 22 2, cut"

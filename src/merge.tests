@@ -93,6 +93,20 @@ test "a line that doubles back keeps its second corner" {
   expect kept.has(Point(-7, -11)) and kept.has(Point(0, -6))
 }
 
+test "a corner is kept just after a step back over the same holes" {
+  way_in = points([(0, 0), (2, 3), (4, 6), (6, 9), (8, 12), (10, 15)])
+  way_back = points([(8, 12), (6, 9)])
+  way_out = points([(8, 12), (11, 14), (13, 17), (16, 14), (19, 12), (22, 9)])
+  expect merged(way_in + way_back + way_out).has(Point(13, 17))
+}
+
+test "a run reaches its end just after a step back" {
+  way_in = points([(0, 0), (2, -3), (5, -6), (8, -4), (10, -1), (13, 1)])
+  way_back = points([(11, -2), (9, -4)])
+  way_out = points([(11, -1), (14, 1), (16, 4)])
+  expect merged(way_in + way_back + way_out).last() == Point(16, 4)
+}
+
 test "the stem of a T starts on its bar" {
   bar = points([(0, 0), (3, 0), (6, 0), (9, 0), (12, 0), (15, 0), (12, 0), (9, 0)])
   stem = points([(9, 3), (9, 6), (9, 9)])
