@@ -1,3 +1,5 @@
+import random
+
 fn points(pairs: [(i16, i16)]) -> List<Point> { pairs.map(((x, y)) => Point(x, y)) }
 
 fn merged(run: [Point], shortest: Minimum = 4) -> List<Point> {
@@ -230,6 +232,43 @@ test "two corners in a row are both kept, however the line doubles back" {
       kept = merged(shrunken(corners, stitch), shortest)
       expect kept.find(tip) is some(at)
         and kept[at..].any(hole => hole.squared_distance(second) <= blur)
+    }
+  }
+}
+
+// The corners of a line whose sides are all at least one and a half minimums long. Most of its
+// turns double back, and some go right back along the side before.
+fn scribble(edit rng: random.Rng, shortest: Minimum) -> List<Point> {
+  var at = Point(0, 0), corners: List<Point> = [at], heading = rng.below(360)
+  while corners.size < 7 {
+    spread = [0, 30, 90, 180][rng.below(4)]
+    turn = 180 - spread + rng.below(2 * spread + 1)
+    side = polar(shortest + rng.below(2 * shortest), heading + turn)
+    if 4 * side.squared_distance(Point(0, 0)) < 9 * shortest * shortest { continue }
+
+    heading += turn
+    at = Point(at.x + side.x, at.y + side.y)
+    corners.push(at)
+  }
+
+  corners
+}
+
+test "any outline keeps its end, and its right and sharper corners in order" {
+  (shortest, stitch) = (each(3, 4, 7), each(1.0, 1.4, 2.0, 2.5, 3.0, 3.6, 5.0))
+  blur = if stitch < 2.0 { 2 } else { 0 }
+  var rng = random.new(1)
+  for _ in 0..10_000 {
+    corners = scribble(edit rng, shortest)
+    kept = merged(shrunken(corners, stitch), shortest)
+    expect kept.last() == corners.last()
+
+    var at = 0
+    for i in 1..corners.size - 1 {
+      if corners[i].is_blunt_turn(corners[i - 1], corners[i + 1]) { continue }
+
+      while at < kept.size and kept[at].squared_distance(corners[i]) > blur { at += 1 }
+      expect at < kept.size
     }
   }
 }
