@@ -39,8 +39,8 @@ None.
   corners, with stitches of a unit or less, and with a `--min-stitch` of 2. A corner whose side is
   under one and a half times `--min-stitch` may merge into a hole near it, and so may both turns of
   a short step back along the same line. Triple stitch's steps back cost it no corner.
-- In triple stitch, a stitch that isn't tiny keeps its extra passes, which go from the last kept hole
-  to its end and back. A short one loses them if it lies within a knot of tiny stitches.
+- In triple stitch, a stitch that isn't tiny keeps its extra passes. A short one may lose them if it
+  lies within a knot of tiny stitches.
 - Jumps in a row are measured from the last hole, so short ones that add up to a long one are cut.
   Those that stay short become one jump.
 - An uncut jump shorter than `--min-stitch` is merged as a tiny stitch would be.

@@ -361,7 +361,7 @@ spec fn Cleaner.is_in_step(self) -> Bool {
 spec fn Cleaner.is_merging(self) -> Bool {
   @run is some(run)
     and run.shortest == @limits().min_stitch
-    and @last_merged() == run.kept
+    and @last_merged() == run.sewn()
     and @has_taken(run.last)
     and @has_taken(run.previous)
     and @follows_thinner()

@@ -16,29 +16,39 @@ const clear_step = 2
 
 pub type Merger {
   pub readonly shortest: Minimum,
-  pub readonly kept: Point,        // The last hole that was kept.
-  pub readonly last: Point,        // The last hole that was added.
-  pub readonly previous: Point,    // Where the needle was before `last`.
+  kept: Point,  // The last hole that was kept, not counting those of extra passes.
+  pub readonly last: Point,  // The last hole that was added.
+  pub readonly previous: Point,  // Where the needle was before `last`.
   is_stepping_back: Bool = false,  // The last stitch undoes the one before, and isn't merged yet.
   // The holes that are neither kept nor merged yet, in order.
   pub readonly held: List<Point> = [],
   merged: List<Point> = [],  // The holes after `kept` that have merged into it.
+  // If the first held hole has been sewn ahead of its turn, this is where the needle goes back to.
+  owed_pass: Point? = none,
 }
   claim @held.size == 0 or not spans_under(@kept, @held[0], @shortest)
+  claim if @owed_pass is some(back) {
+    @held.size > 0 and not spans_under(back, @held[0], @shortest)
+  }
 
 // The caller sews `start`, which is always kept.
 pub fn Merger.new(start: Point, shortest: Minimum) -> Merger {
   Merger { shortest, kept: start, last: start, previous: start }
 }
 
+// The last hole that was returned, or else the start.
+pub spec fn Merger.sewn(self) -> Point {
+  if @owed_pass is not none and @held.first() is some(first) { first } else { @kept }
+}
+
 // Returns the holes to keep that this one settles.
 pub fn Merger.add(edit self, hole: Point) -> List<Point> {
-  claim @last == hole and @kept == (result.last() else old @kept)
-  claim @shortest == old @shortest and is_spaced(old @kept, result, @shortest)
+  claim @last == hole and @sewn() == (result.last() else old @sewn())
+  claim @shortest == old @shortest and is_spaced(old @sewn(), result, @shortest)
   claim @previous == if hole == old @last { old @previous } else { old @last }
   claim @accounts_for(old @held, result)
   claim if hole != old @last and hole != old @previous {
-    @held.has(hole) or spans_under(@kept, hole, @shortest)
+    @held.has(hole) or spans_under(@sewn(), hole, @shortest)
   }
 
   if hole == @last { return [] }
@@ -52,12 +62,12 @@ pub fn Merger.add(edit self, hole: Point) -> List<Point> {
 // Returns the rest of the holes to keep. The run's end is one, unless it merges into a sharp
 // corner, or into a hole that's been kept already.
 pub fn Merger.finish(edit self) -> List<Point> {
-  claim @last == old @last and @kept == (result.last() else old @kept)
-  claim @shortest == old @shortest and is_spaced(old @kept, result, @shortest)
+  claim @last == old @last and @sewn() == (result.last() else old @sewn())
+  claim @shortest == old @shortest and is_spaced(old @sewn(), result, @shortest)
   claim @held.size == 0 and @accounts_for(old @held, result)
 
   var settled = @merge_step_back()
-  while not @held.is_empty() { settled.push(@keep(@choose_at_end())) }
+  while not @held.is_empty() { @keep(@choose_at_end(), edit settled) }
 
   settled
 }
@@ -70,8 +80,8 @@ fn Merger.retrace(edit self) -> List<Point> {
   @is_stepping_back = not @is_stepping_back
   if @is_stepping_back or @is_near(@previous, @last) or @held != [@last] { return [] }
 
-  // A full stitch still gets its two extra passes, which leave the needle at the kept hole.
-  [@last, @kept]
+  // A full stitch still gets its two extra passes. The one back waits until the next hole is known.
+  if replace(edit @owed_pass, @previous) is some(back) { [back, @last] } else { [@last] }
 }
 
 // A step back is a stitch like any other, if the needle doesn't come forward again.
@@ -83,13 +93,13 @@ fn Merger.merge_step_back(edit self) -> List<Point> {
 
 fn Merger.merge_last_stitch(edit self) -> List<Point> {
   claim @has_settled(result, old self)
-  claim @held.has(@last) or spans_under(@kept, @last, @shortest)
+  claim @held.has(@last) or spans_under(@sewn(), @last, @shortest)
 
   hole = @last
   is_full_stitch = not @is_near(@previous, hole)
   var settled = List<Point>()
   while not @held.is_empty() and @is_settled_by(hole, is_full_stitch) {
-    settled.push(@keep(@choose()))
+    @keep(@choose(), edit settled)
   }
 
   if @held.is_empty() and @is_near(@kept, hole) {
@@ -113,8 +123,8 @@ pub spec fn Merger.accounts_for(self, holes: [Point], settled: [Point]) -> Bool 
 // These holes have been kept since `before`, with no tiny stitch between them, and none was added.
 spec fn Merger.has_settled(self, holes: [Point], before: Merger) -> Bool {
   (@shortest, @last, @previous) == (before.shortest, before.last, before.previous)
-    and @kept == (holes.last() else before.kept)
-    and is_spaced(before.kept, holes, @shortest)
+    and @sewn() == (holes.last() else before.sewn())
+    and is_spaced(before.sewn(), holes, @shortest)
     and @accounts_for(before.held, holes)
 }
 
@@ -136,21 +146,23 @@ fn Merger.can_keep(self, at: Int) -> Bool {
     and @held[..at].all(hole => @is_near(@held[at], hole))
 }
 
-fn Merger.keep(edit self, at: Int) -> Point {
+fn Merger.keep(edit self, at: Int, edit settled: List<Point>) {
   proved require @can_keep(at)
-  claim @shortest == old @shortest and @last == old @last and @previous == old @previous
-  claim @kept == result and not spans_under(old @kept, result, @shortest)
-  claim every hole in old @held { @held.has(hole) or spans_under(result, hole, @shortest) }
+  claim (old settled).is_prefix_of(settled) and @has_settled(settled[old settled.size..], old self)
 
   // Only the first few holes go, and never none, or the callers would loop forever.
   claim @held.size < old @held.size and @held == (old @held).last_items(@held.size)
+
+  if @owed_pass.take() is some(back) {
+    settled.push(if @is_near(back, @held[at]) { @kept } else { back })
+  }
 
   count = @find_exit(@held, at) else @held.size
   @kept = @held[at]
   @merged.clear()
   @merged.extend(@held[at + 1..count])
   @held.remove_range(0, count)
-  @kept
+  settled.push(@kept)
 }
 
 // Finds the first hole after the one at `at` that isn't near it.

@@ -356,7 +356,7 @@ test "any run keeps the same holes, in order, however often its stitches are ret
 
 test "a full stitch keeps its three passes beside a tiny one" {
   run = retraced(points([(0, 0), (2, 0), (20, 0), (22, 0), (22, 20)]), 1)
-  expect merged(run) == points([(0, 0), (20, 0), (0, 0), (22, 0), (22, 20), (22, 0), (22, 20)])
+  expect merged(run) == points([(0, 0), (20, 0), (2, 0), (22, 0), (22, 20), (22, 0), (22, 20)])
 }
 
 test "triple stitch with nothing tiny is left alone" (steps: [(Twitch, Twitch)]) {
