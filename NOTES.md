@@ -31,16 +31,16 @@ None.
 - If a design's first move is a stitch, sewing starts there, and not at 0 0.
 - A knot of tiny stitches becomes one hole. If it reaches `--min-stitch` from that hole, its turns
   count as corners, so it keeps more holes the longer it goes on.
-- Merging wins when a tiny stitch joins two corners. A corner closer than `--min-stitch` to the corner
-  before it, or a first corner that close to the start of its run, merges with that. The end of a
-  run merges into its start or a sharp corner in the same way, and the run then stops that much short.
-  README.md says which corners are sharp enough.
+- Merging wins when a tiny stitch joins two corners. A corner closer than `--min-stitch` to the last
+  corner that was kept, or a first corner that close to the start of its run, merges with that. The
+  end of a run merges into its start or a sharp corner in the same way, and the run then stops that
+  much short. README.md says which corners are sharp enough.
 - Where rounding blurs a corner's tip, the hole beside it may be kept instead. That happens at blunt
   corners, with stitches of a unit or less, and with a `--min-stitch` of 2. A corner whose side is
   under one and a half times `--min-stitch` may merge into a hole near it, and so may both turns of
   a short step back along the same line. Triple stitch's steps back cost it no corner.
-- In triple stitch, a stitch that isn't tiny keeps its extra passes. A short one may lose them if it
-  lies within a knot of tiny stitches.
+- In triple stitch, a stitch that isn't tiny keeps its extra passes. One that's under twice
+  `--min-stitch` may lose them in a knot of tiny stitches.
 - Jumps in a row are measured from the last hole, so short ones that add up to a long one are cut.
   Those that stay short become one jump.
 - An uncut jump shorter than `--min-stitch` is merged as a tiny stitch would be.

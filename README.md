@@ -174,9 +174,8 @@ stages pass each other the right holes is only tested.
 
 - That corners are kept. With `--min-stitch` at 3, 4 and 7, merging keeps the exact tip of right and
   sharper angles at every degree of slope. Where rounding blurs a tip (see NOTES.md), it keeps that
-  or the hole beside it. At 4 and 7 it also keeps two corners in a row, in the N and T shapes that
-  are tested. Other lines that double back can lose a corner (see REVIEWS.md). Easing may then move a
-  crowded corner.
+  or the hole beside it. Outlines that double back keep all such corners, in order, and their ends,
+  if each side is at least one and a half times `--min-stitch`. Easing may then move a crowded corner.
 - That straight lines and rings reach their exact end, at every degree of slope and with stitches of
   0.7 to 5. Easing may then move a crowded end.
 - That triple stitch keeps every hole that merging keeps of the same run sewn once, and is left alone

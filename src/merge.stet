@@ -14,6 +14,9 @@ const grid_noise = 1.0
 // Rounding can point a step that's shorter than this in almost any direction.
 const clear_step = 2
 
+// A stroke of this many minimums is a side of the design, and not just part of a knot.
+const clear_side = 1.5
+
 pub type Merger {
   pub readonly shortest: Minimum,
   kept: Point,  // The last hole that was kept, not counting those of extra passes.
@@ -96,11 +99,8 @@ fn Merger.merge_last_stitch(edit self) -> List<Point> {
   claim @held.has(@last) or spans_under(@sewn(), @last, @shortest)
 
   hole = @last
-  is_full_stitch = not @is_near(@previous, hole)
   var settled = List<Point>()
-  while not @held.is_empty() and @is_settled_by(hole, is_full_stitch) {
-    @keep(@choose(), edit settled)
-  }
+  while not @held.is_empty() and @can_settle() { @keep(@choose(), edit settled) }
 
   if @held.is_empty() and @is_near(@kept, hole) {
     _ = @merged.push_unique(hole)
@@ -131,12 +131,25 @@ spec fn Merger.has_settled(self, holes: [Point], before: Merger) -> Bool {
 fn Merger.is_near(self, a: Point, b: Point) -> Bool { a.is_closer_than(@shortest, b) }
 
 // Whether the needle has gone far enough past the first held cluster to judge it.
-fn Merger.is_settled_by(self, hole: Point, is_full_stitch: Bool) -> Bool {
+fn Merger.can_settle(self) -> Bool {
   require not @held.is_empty()
 
+  side = clear_side * F64(@shortest)
+  if @previous.distance(@last) >= side { return true }
+
   second_cluster = @held.first_where(each => not @is_near(@held[0], each))
-  if second_cluster is some(start) { return not @is_near(start, hole) }
-  is_full_stitch and not @is_near(@held[0], hole)
+  if second_cluster is some(start) {
+    return not @is_near(start, @last) or @has_come_back_from(F64(@shortest))
+  }
+
+  // A single cluster may be a knot, so it takes a longer trip to tell a real turn from dithering.
+  (not @is_near(@previous, @last) and not @is_near(@held[0], @last)) or @has_come_back_from(side)
+}
+
+// Whether the last hole is held already, and the needle has since been at least this far from it.
+fn Merger.has_come_back_from(self, distance: F64) -> Bool {
+  at = @held.find(@last) else return false
+  @held[at..].any(hole => F64(hole.squared_distance(@last)) >= distance * distance)
 }
 
 // Whether the held hole at `at` is a full stitch away, and all those before it can merge into it.
@@ -201,9 +214,8 @@ fn Merger.choose(self) -> Int {
 
   if @held.size == 1 { return 0 }
 
-  // A needle that's come back near the kept hole has turned around, and that turn is kept first.
-  back = @held.find_where(hole => @is_near(@kept, hole)) else @held.size
-  var holes = @held[..back], after = @held.get(back) else @last
+  horizon = @horizon()
+  var holes = @held[..horizon], after = @held.get(horizon) else @last
   loop {
     invariant holes.size > 0 and holes.is_prefix_of(@held)
     invariant every hole in holes { not spans_under(@kept, hole, @shortest) }
@@ -221,6 +233,25 @@ fn Merger.choose(self) -> Int {
       holes = holes[..earlier + 1]
     }
   }
+}
+
+// How many held holes to choose among. A corner may not show against the holes that come after the
+// line has doubled back, so these stop where the needle leaves its first sharp turn.
+fn Merger.horizon(self) -> Int {
+  require not @held.is_empty()
+  claim 0 < result <= @held.size
+  claim every hole in @held[..result] { not spans_under(@kept, hole, @shortest) }
+
+  // A needle that's come back near the kept hole has turned around too.
+  var count = @held.find_where(hole => @is_near(@kept, hole)) else @held.size
+  for at, hole in @held {
+    if at >= count { break }
+
+    exit = @find_exit(@held[..count], at) else continue
+    if hole.is_sharp_turn(@kept, @held[exit]) { count = exit }
+  }
+
+  count
 }
 
 // Finds the hole that's the longest way around from `before` to `after`, unless it's on the line

@@ -109,6 +109,18 @@ test "a run reaches its end just after a step back" {
   expect merged(way_in + way_back + way_out).last() == Point(16, 4)
 }
 
+test "a step back of the minimum or more doesn't cost the line its next corner" {
+  (side, back, forward) = (i16(each(8..16)), i16(each(4..8)), i16(each(6..12)))
+  x = side - back + forward
+  run = crawl(points([(0, 0), (side, 0), (side - back, 0), (x, 0), (x, 9)]))
+  expect merged(run).has(Point(x, 0))
+}
+
+test "a side of one stitch keeps all its passes, though it ends beside a held hole" {
+  run = points([(0, 0), (3, 2), (5, 4), (1, 1), (5, 4), (1, 1), (5, 4), (3, 6), (0, 7)])
+  expect merged(run, 3) == points([(0, 0), (5, 4), (1, 1), (5, 4), (1, 1), (5, 4), (0, 7)])
+}
+
 test "the stem of a T starts on its bar" {
   bar = points([(0, 0), (3, 0), (6, 0), (9, 0), (12, 0), (15, 0), (12, 0), (9, 0)])
   stem = points([(9, 3), (9, 6), (9, 9)])
@@ -292,6 +304,12 @@ test "a needle that dithers for a long time doesn't fill the memory" {
   var merger = Merger(Point(0, 0), 4)
   for i in 0..10_000 { expect merger.add(Point(20 + i % 3, i % 2)).is_empty() }
   expect merger.held.size == 7  // Its six holes, and the one that it's at.
+}
+
+test "a knot that stays around its first hole doesn't gain holes as it goes on" {
+  knot = points([(20, 0), (22, 0), (20, 2), (18, 0), (20, -2)])
+  run = List.filled_by(1000, i => knot[i % knot.size])
+  expect merged([Point(0, 0)] + run).size <= 3
 }
 
 type Twitch = Int where -4 <= it <= 4
