@@ -29,8 +29,9 @@ None.
 - A run is the sewing between jumps or cuts. It starts with a hole where the jump landed, or where
   the last thread was cut.
 - If a design's first move is a stitch, sewing starts there, and not at 0 0.
-- A knot of tiny stitches becomes one hole. If it reaches `--min-stitch` from that hole, its turns
-  count as corners, so it keeps more holes the longer it goes on.
+- A knot of tiny stitches becomes one hole. If it reaches `--min-stitch` from that hole, or goes to
+  and fro over one and a half times that, its turns count as corners, so it keeps more holes the
+  longer it goes on.
 - Merging wins when a tiny stitch joins two corners. A corner closer than `--min-stitch` to the last
   corner that was kept, or a first corner that close to the start of its run, merges with that. The
   end of a run merges into its start or a sharp corner in the same way, and the run then stops that

@@ -60,11 +60,13 @@ the sewing stops there, and a jump makes up the difference.
 
 A bend near the end could be a corner or just rounding. It counts as a sharp corner if it's 2 or more
 from the end, and turns by a right angle or more as seen from the last kept hole and every hole since.
-Any other bend gives way to the end, unless that would make a tiny stitch. That rule has two limits:
+Any other bend gives way to the end, unless that would make a tiny stitch. That rule has these limits:
 
 - A right angle that close to the end may be lost, if rounding has blunted it.
 - A ring may be left open if its radius is under 5, or under 1.25 times `--min-stitch`. So may one
   with so few stitches that it really does end with a right angle.
+- A step back of under `--min-stitch` may be kept as a sharp corner, unless it's triple stitch. A
+  corner or an end that's closer than `--min-stitch` to its tip then merges into it.
 
 An outline in triple stitch, with each stitch sewn forward, back and forward, keeps the corners and
 the end that it keeps when sewn once. Where its stitches are tiny, the merged ones are sewn just once.

@@ -98,18 +98,17 @@ fn Merger.merge_last_stitch(edit self) -> List<Point> {
   claim @has_settled(result, old self)
   claim @held.has(@last) or spans_under(@sewn(), @last, @shortest)
 
-  hole = @last
   var settled = List<Point>()
   while not @held.is_empty() and @can_settle() { @keep(@choose(), edit settled) }
 
-  if @held.is_empty() and @is_near(@kept, hole) {
-    _ = @merged.push_unique(hole)
+  if @held.is_empty() and @is_near(@kept, @last) {
+    _ = @merged.push_unique(@last)
     return settled
   }
 
   // A needle may dither over the same holes for any time, so only the last of those is held again.
-  if @held.has(hole) and @held[..@held.size - 1].has(@held[@held.size - 1]) { _ = @held.pop() }
-  @held.push(hole)
+  if @held.has(@last) and @held[..@held.size - 1].has(@held[@held.size - 1]) { _ = @held.pop() }
+  @held.push(@last)
   settled
 }
 
