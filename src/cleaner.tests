@@ -82,6 +82,13 @@ test "a jump is measured from the hole that the run's end merged into" {
   expect cleaned("{run}, jump 14 -3, 14 -40").contains(", 0 0, 14 0, 14 -40, ")
 }
 
+test "a short jump is cut if merging makes it long, and the next keeps its thread" {
+  expect cleaned("0 0, 21 0, 21 3, jump 21 31, 42 31, jump 72 31, 93 31")
+    == "jump 0 0, 0 0, 7 0, 14 0, 7 0, 0 0, 21 0, 14 0, 7 0, 14 0, 21 0, cut, jump 21 31, 21 31, "
+      + "28 31, 35 31, 28 31, 21 31, 42 31, jump 72 31, 72 31, 93 31, 86 31, 79 31, 86 31, "
+      + "93 31, cut"
+}
+
 test "a design's own shrunken lock is merged away at the end of a run" {
   expect cleaned("0 0, 12 0, 14 0, 12 0") == "{first_thread}, jump 12 0"
 }
@@ -100,6 +107,12 @@ test "the middle of a star is eased, and its points stay" {
   // Two of these are the first hole and its lock.
   expect output.count(move => move == :stitch(Point(0, 0))) == 3
   expect tips.all(tip => output.has(:stitch(tip)))
+}
+
+test "the fourth hole in one spot is moved aside" {
+  expect cleaned("40 0, 0 0, 0 40, 0 0, -40 0, 0 0, 0 -40, 0 0, 30 30")
+    == "jump 40 0, 40 0, 33 0, 27 0, 33 0, 40 0, 0 0, 0 40, 0 0, -40 0, 0 0, 0 -40, -1 -2, "
+      + "30 30, 26 26, 22 22, 26 26, 30 30, cut"
 }
 
 test "a thread that starts in a crowded spot is eased, along with its lock" {
@@ -130,6 +143,17 @@ test "a triple-stitched V keeps its tip and its end" {
 
   expect cleaned(design)
     == "jump 9 -3, 9 -3, 5 -1, 0 0, 5 -1, 9 -3, 0 0, 8 5, 4 3, 0 0, 4 3, 8 5, cut"
+}
+
+test "in triple stitch, only the stitches that aren't tiny keep their extra passes" {
+  expect cleaned("0 0, 2 0, 0 0, 2 0, 20 0, 2 0, 20 0, 22 0, 20 0, 22 0, 22 20, 22 0, 22 20")
+    == "jump 0 0, 0 0, 7 0, 13 0, 7 0, 0 0, 20 0, 2 0, 22 0, 22 20, 22 0, 22 20, 22 13, 22 7, "
+      + "22 13, 22 20, cut"
+}
+
+test "a satin that's narrower than the minimum becomes a sparse zigzag" {
+  expect cleaned("0 0, 1 3, 2 0, 3 3, 4 0, 5 3, 6 0, 7 3, 8 0, 9 3, 10 0, 11 3, 12 0")
+    == "jump 0 0, 0 0, 3 3, 0 0, 3 3, 6 0, 9 3, 12 0, 9 3, 12 0, cut"
 }
 
 test "a small barb keeps both of its corners" {

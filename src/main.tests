@@ -1,5 +1,5 @@
 // These tests run the real main on a simulated machine.
-import server/scenarios { CommandResult, becomes_true, run_command, start_command }
+import server/scenarios { CommandResult, becomes_true, run_command, start_command, write_file }
 
 fn with_tool(scene: fn()) {
   scenarios.run(main, autostart: false, files: [("in", "color navy\r\n\r\njump 1 2")], scene)
@@ -10,6 +10,19 @@ test "reads a file or standard input" with scenarios {
     expect run_command("in") == CommandResult { stdout: "color navy\njump 1 2\n" }
     expect run_command("", input: "jump 3 4\n") == CommandResult { stdout: "jump 3 4\n" }
     expect run_command("", input: "") == CommandResult {}
+  })
+}
+
+test "a file with a comment and CR LF is merged, divided and locked" with scenarios {
+  crest = "# the shield\r\n\r\ncolor old gold\r\njump 0 0\r\nstitch 1 0\r\nstitch 98 0\r\n"
+    + "stitch 100 0\r\nstitch 100 21\r\n"
+  with_tool(() => {
+    write_file("crest.txt", crest)
+    expect run_command("crest.txt") == CommandResult {
+      stdout: "color old gold\njump 0 0\nstitch 0 0\nstitch 6 0\nstitch 13 0\nstitch 6 0\n"
+        + "stitch 0 0\nstitch 50 0\nstitch 100 0\nstitch 100 21\nstitch 100 14\nstitch 100 7\n"
+        + "stitch 100 14\nstitch 100 21\ncut\n",
+    }
   })
 }
 
@@ -38,6 +51,18 @@ test "a jump is cut if it's over --max-jump or --max-stitch" with scenarios {
   })
 }
 
+test "--max-stitch and --lock-stitch work together, on both sides of a cut" with scenarios {
+  input = "stitch 0 0\nstitch 60 0\njump 85 0\nstitch 85 20\n"
+  with_tool(() => {
+    expect run_command("--max-stitch 24 --lock-stitch 10", input: input) == CommandResult {
+      stdout: "jump 0 0\nstitch 0 0\nstitch 10 0\nstitch 20 0\nstitch 10 0\nstitch 0 0\n"
+        + "stitch 20 0\nstitch 40 0\nstitch 60 0\nstitch 50 0\nstitch 40 0\nstitch 50 0\n"
+        + "stitch 60 0\ncut\njump 85 0\nstitch 85 0\nstitch 85 10\nstitch 85 20\nstitch 85 10\n"
+        + "stitch 85 0\nstitch 85 20\nstitch 85 10\nstitch 85 0\nstitch 85 10\nstitch 85 20\ncut\n",
+    }
+  })
+}
+
 test "--min-stitch merges tiny stitches, and has to leave room to divide" with scenarios {
   input = "stitch 0 0\nstitch 5 0\nstitch 10 0\nstitch 15 0\nstitch 20 0\n"
   with_tool(() => {
@@ -45,6 +70,10 @@ test "--min-stitch merges tiny stitches, and has to leave room to divide" with s
     expect output.contains("stitch 0 0\nstitch 10 0\nstitch 20 0\n")
     expect run_command("in --min-stitch 34").exit_code == 0
     expect run_command("in --min-stitch 35").exit_code == 2
+
+    refused = run_command("--min-stitch 35", input: "stitch 0 0\n")
+    expect refused.exit_code == 2 and refused.stdout == ""
+    expect refused.stderr.contains("--max-stitch")
   })
 }
 
@@ -153,6 +182,16 @@ test "a bad line stops the run, and is named by its number" with scenarios {
       exit_code: 1,
       stdout: "color red\n",
       stderr: "restitch: line 3: expected stitch X Y, jump X Y, color NAME or cut\n",
+    }
+  })
+}
+
+test "a position off the grid stops the run" with scenarios {
+  with_tool(() => {
+    expect run_command("", input: "color red\n\nstitch 1000001 0\ncolor navy\n") == CommandResult {
+      exit_code: 1,
+      stdout: "color red\n",
+      stderr: "restitch: line 3: X and Y must be whole numbers from -1000000 to 1000000\n",
     }
   })
 }
