@@ -5,9 +5,9 @@ import ./divide { divide }
 import ./ease { Link, suits }
 import ./grid { Point, is_spaced, spans_at_most, spans_under, triangle_inequality }
 import ./limits { CutJumps, Limits }
-import ./merge { Merger }
 import ./moves { Move }
 import ./needle { Needle }
+import ./retrace { Retracer }
 import ./rules { Design, Machine, Mark, is_tiny, read_design, replay }
 import ./thin { Tally, Thinner }
 
@@ -20,7 +20,7 @@ pub type Cleaner {
   pub readonly tally: Tally = Tally {},  // What thinning dropped from the runs that have ended.
   position: Point? = none,  // Where the design's last stitch or jump ended.
   jumps: CutJumps = 0,  // How many in a row it ends with, up to the number that makes a cut.
-  run: Merger? = none,  // The sewing since the last jump or cut.
+  run: Retracer? = none,  // The sewing since the last jump or cut.
   thinner: Thinner? = none,  // The same run's merged holes, if thinning is on.
   planned: Planned? = none,  // The next hole, which can't be eased until the one after is known.
 }
@@ -94,13 +94,13 @@ fn Cleaner.cuts_at_next_jump(self) -> Bool { 2 <= @limits().cut_jumps <= @jumps 
 fn Cleaner.stitch(edit self, to: Point) {
   proved require @is_in_step()
   claim @is_in_step() and @builds_on(old self) and @loses_none(old self) and @position == to
-  claim @run?.last == to and @has_taken(to) and @has_taken((old @position) else to)
+  claim @run?.last() == to and @has_taken(to) and @has_taken((old @position) else to)
 
   from = @position else to
 
   // A tiny jump doesn't end the run, or a cluster of them would get past the merging.
-  continues = @run is some(run) and run.last.is_closer_than(@limits().min_stitch, from)
-  if not continues { @start_run(from) } else if @run?.last != from { @merge(from) }
+  continues = @run is some(run) and run.last().is_closer_than(@limits().min_stitch, from)
+  if not continues { @start_run(from) } else if @run?.last() != from { @merge(from) }
   @merge(to)
   @position = to
 }
@@ -113,10 +113,10 @@ fn Cleaner.jump(edit self, to: Point) {
   claim if @run is none {
     @needle.output.machine().at == to
   } else {
-    @run?.last == (old @run)?.last
+    @run?.last() == (old @run)?.last()
   }
 
-  is_short = @run is some(run) and run.last.is_within(@limits().max_jump, to)
+  is_short = @run is some(run) and run.last().is_within(@limits().max_jump, to)
   if not is_short {
     @cut()
     @needle.jump(to)
@@ -149,7 +149,7 @@ fn Cleaner.end_thread(edit self) {
 
 fn Cleaner.start_run(edit self, at: Point) {
   proved require @is_in_step() and (@position else at) == at
-  claim @continues(old self) and @is_merging() and @run?.last == at
+  claim @continues(old self) and @is_merging() and @run?.last() == at
   claim @loses_none(old self) and @has_taken(at)
 
   @end_merging()
@@ -158,7 +158,7 @@ fn Cleaner.start_run(edit self, at: Point) {
   if @last_merged() is some(hole) {
     if hole.is_closer_than(@limits().min_stitch, at) {
       // The jump is merged away, so thinning carries on across it.
-      @run = Merger(hole, @limits().min_stitch)
+      @run = Retracer(hole, @limits().min_stitch)
       @merge(at)
       return
     }
@@ -168,7 +168,7 @@ fn Cleaner.start_run(edit self, at: Point) {
   }
 
   @plan(Planned { hole: at, by_jump: true })
-  @run = Merger(at, @limits().min_stitch)
+  @run = Retracer(at, @limits().min_stitch)
   if @limits().row_gap > 0 {
     @thinner = Thinner(at, @limits().row_gap, @limits().min_stitch)
   }
@@ -183,14 +183,14 @@ fn Cleaner.end_merging(edit self) {
   claim @loses_none(old self)
 
   var run = @run.take() else return
-  spec held = run.held
+  spec held = run.merger.held
   @thin(run.finish())
   prove every hole in held { @has_taken(hole) }
 }
 
 fn Cleaner.merge(edit self, hole: Point) {
   proved require @can_sew_planned() and @is_merging()
-  claim @continues(old self) and @is_merging() and @run?.last == hole
+  claim @continues(old self) and @is_merging() and @run?.last() == hole
   claim @loses_none(old self) and @has_taken(hole)
 
   edit run = @run else panic("a stitch starts a run first")
@@ -312,7 +312,7 @@ pub spec fn Cleaner.is_ready(self) -> Bool {
     and @position == design.at
     and @jumps == min(design.jumps, @limits().cut_jumps)
     and @machine().colors == design.colors
-    and (@run is none or @run?.last == design.marks.last()?.at)
+    and (@run is none or @run?.last() == design.marks.last()?.at)
     and every mark in design.marks { @covers(mark) or @holds(mark) }
 }
 
@@ -338,7 +338,7 @@ spec fn Cleaner.covers_around(self, hole: Point) -> Bool {
 // It's waiting to be merged, or its run is still being thinned.
 spec fn Cleaner.holds(self, mark: Mark) -> Bool {
   mark == @mark(mark.at)
-    and ((@run is some(run) and run.held.has(mark.at)) or @has_reached_thinner(mark.at))
+    and ((@run is some(run) and run.merger.held.has(mark.at)) or @has_reached_thinner(mark.at))
 }
 
 spec fn Cleaner.has_taken(self, hole: Point) -> Bool { @covers(@mark(hole)) or @holds(@mark(hole)) }
@@ -355,15 +355,15 @@ spec fn Cleaner.is_in_step(self) -> Bool {
   @is_merging()
     and @can_sew_planned()
     and @position is some(at)
-    and spans_at_most(run.last, at, @limits().max_jump)
+    and spans_at_most(run.last(), at, @limits().max_jump)
 }
 
 spec fn Cleaner.is_merging(self) -> Bool {
   @run is some(run)
-    and run.shortest == @limits().min_stitch
+    and run.merger.shortest == @limits().min_stitch
     and @last_merged() == run.sewn()
-    and @has_taken(run.last)
-    and @has_taken(run.previous)
+    and @has_taken(run.last())
+    and @has_taken(run.previous())
     and @follows_thinner()
 }
 

@@ -712,7 +712,7 @@ test "with thinning on, a patch comes out safe whatever interrupts it" (
 }
 
 fn merged(run: [Point], limits: Limits) -> List<Point> {
-  var merger = Merger(run[0], limits.min_stitch), holes: List<Point> = [run[0]]
+  var merger = Retracer(run[0], limits.min_stitch), holes: List<Point> = [run[0]]
   for hole in run[1..] { holes.append(merger.add(hole)) }
   holes + merger.finish()
 }

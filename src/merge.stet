@@ -1,4 +1,5 @@
-// Merges the tiny stitches of one run of sewing.
+// Merges the tiny stitches of one run of sewing. It takes each stitch to be sewn just once, since
+// retrace.stet hides the extra passes of triple stitch from it.
 //
 // Holes in a row that are all too close to the first of them form a cluster. Between tiny stitches
 // on a grid nearly every turn is sharp, so a corner only shows against holes well away on both
@@ -19,87 +20,28 @@ const clear_side = 1.5
 
 pub type Merger {
   pub readonly shortest: Minimum,
-  kept: Point,  // The last hole that was kept, not counting those of extra passes.
+  pub readonly kept: Point,  // The last hole that was kept.
   pub readonly last: Point,  // The last hole that was added.
-  pub readonly previous: Point,  // Where the needle was before `last`.
-  is_stepping_back: Bool = false,  // The last stitch undoes the one before, and isn't merged yet.
   // The holes that are neither kept nor merged yet, in order.
   pub readonly held: List<Point> = [],
   merged: List<Point> = [],  // The holes after `kept` that have merged into it.
-  // If the first held hole has been sewn ahead of its turn, this is where the needle goes back to.
-  owed_pass: Point? = none,
 }
   claim @held.size == 0 or not spans_under(@kept, @held[0], @shortest)
-  claim if @owed_pass is some(back) {
-    @held.size > 0 and not spans_under(back, @held[0], @shortest)
-  }
 
 // The caller sews `start`, which is always kept.
 pub fn Merger.new(start: Point, shortest: Minimum) -> Merger {
-  Merger { shortest, kept: start, last: start, previous: start }
-}
-
-// The last hole that was returned, or else the start.
-pub spec fn Merger.sewn(self) -> Point {
-  if @owed_pass is not none and @held.first() is some(first) { first } else { @kept }
+  Merger { shortest, kept: start, last: start }
 }
 
 // Returns the holes to keep that this one settles.
 pub fn Merger.add(edit self, hole: Point) -> List<Point> {
-  claim @last == hole and @sewn() == (result.last() else old @sewn())
-  claim @shortest == old @shortest and is_spaced(old @sewn(), result, @shortest)
-  claim @previous == if hole == old @last { old @previous } else { old @last }
-  claim @accounts_for(old @held, result)
-  claim if hole != old @last and hole != old @previous {
-    @held.has(hole) or spans_under(@sewn(), hole, @shortest)
-  }
+  claim @last == hole and @has_settled(result, old self)
+  claim @held.has(hole) or spans_under(@kept, hole, @shortest)
+  claim if result.size == 0 and old @held.size > 0 { @held.first() == (old @held).first() }
 
-  if hole == @last { return [] }
-  if hole == @previous { return @retrace() }
-
-  settled = @merge_step_back()
-  @previous = replace(edit @last, hole)
-  settled + @merge_last_stitch()
-}
-
-// Returns the rest of the holes to keep. The run's end is one, unless it merges into a sharp
-// corner, or into a hole that's been kept already.
-pub fn Merger.finish(edit self) -> List<Point> {
-  claim @last == old @last and @sewn() == (result.last() else old @sewn())
-  claim @shortest == old @shortest and is_spaced(old @sewn(), result, @shortest)
-  claim @held.size == 0 and @accounts_for(old @held, result)
-
-  var settled = @merge_step_back()
-  while not @held.is_empty() { @keep(@choose_at_end(), edit settled) }
-
-  settled
-}
-
-// Goes along the last stitch again, the other way. Triple stitch goes back and forward like this at
-// every hole, and those turns would hide the real corners. So once the needle has come forward
-// again, merging carries on as if it had never left.
-fn Merger.retrace(edit self) -> List<Point> {
-  @previous = replace(edit @last, @previous)
-  @is_stepping_back = not @is_stepping_back
-  if @is_stepping_back or @is_near(@previous, @last) or @held != [@last] { return [] }
-
-  // A full stitch still gets its two extra passes. The one back waits until the next hole is known.
-  if replace(edit @owed_pass, @previous) is some(back) { [back, @last] } else { [@last] }
-}
-
-// A step back is a stitch like any other, if the needle doesn't come forward again.
-fn Merger.merge_step_back(edit self) -> List<Point> {
-  claim @has_settled(result, old self)
-
-  if replace(edit @is_stepping_back, false) { @merge_last_stitch() } else { [] }
-}
-
-fn Merger.merge_last_stitch(edit self) -> List<Point> {
-  claim @has_settled(result, old self)
-  claim @held.has(@last) or spans_under(@sewn(), @last, @shortest)
-
+  previous = replace(edit @last, hole)
   var settled = List<Point>()
-  while not @held.is_empty() and @can_settle() { @keep(@choose(), edit settled) }
+  while not @held.is_empty() and @can_settle(previous) { @keep(@choose(), edit settled) }
 
   if @held.is_empty() and @is_near(@kept, @last) {
     _ = @merged.push_unique(@last)
@@ -112,6 +54,17 @@ fn Merger.merge_last_stitch(edit self) -> List<Point> {
   settled
 }
 
+// Returns the rest of the holes to keep. The run's end is one, unless it merges into a sharp
+// corner, or into a hole that's been kept already.
+pub fn Merger.finish(edit self) -> List<Point> {
+  claim @last == old @last and @has_settled(result, old self) and @held.size == 0
+
+  var settled = List<Point>()
+  while not @held.is_empty() { @keep(@choose_at_end(), edit settled) }
+
+  settled
+}
+
 // Each of these holes is still held, or has merged into one that's settled.
 pub spec fn Merger.accounts_for(self, holes: [Point], settled: [Point]) -> Bool {
   every hole in holes {
@@ -119,22 +72,23 @@ pub spec fn Merger.accounts_for(self, holes: [Point], settled: [Point]) -> Bool 
   }
 }
 
-// These holes have been kept since `before`, with no tiny stitch between them, and none was added.
-spec fn Merger.has_settled(self, holes: [Point], before: Merger) -> Bool {
-  (@shortest, @last, @previous) == (before.shortest, before.last, before.previous)
-    and @sewn() == (holes.last() else before.sewn())
-    and is_spaced(before.sewn(), holes, @shortest)
+// These holes have been kept since `before`, with no tiny stitch between them, and no held hole has
+// been lost.
+pub spec fn Merger.has_settled(self, holes: [Point], before: Merger) -> Bool {
+  @shortest == before.shortest
+    and @kept == (holes.last() else before.kept)
+    and is_spaced(before.kept, holes, @shortest)
     and @accounts_for(before.held, holes)
 }
 
 fn Merger.is_near(self, a: Point, b: Point) -> Bool { a.is_closer_than(@shortest, b) }
 
 // Whether the needle has gone far enough past the first held cluster to judge it.
-fn Merger.can_settle(self) -> Bool {
+fn Merger.can_settle(self, previous: Point) -> Bool {
   require not @held.is_empty()
 
   side = clear_side * F64(@shortest)
-  if @previous.distance(@last) >= side { return true }
+  if previous.distance(@last) >= side { return true }
 
   second_cluster = @held.first_where(each => not @is_near(@held[0], each))
   if second_cluster is some(start) {
@@ -142,7 +96,7 @@ fn Merger.can_settle(self) -> Bool {
   }
 
   // A single cluster may be a knot, so it takes a longer trip to tell a real turn from dithering.
-  (not @is_near(@previous, @last) and not @is_near(@held[0], @last)) or @has_come_back_from(side)
+  (not @is_near(previous, @last) and not @is_near(@held[0], @last)) or @has_come_back_from(side)
 }
 
 // Whether the last hole is held already, and the needle has since been at least this far from it.
@@ -161,13 +115,10 @@ fn Merger.can_keep(self, at: Int) -> Bool {
 fn Merger.keep(edit self, at: Int, edit settled: List<Point>) {
   proved require @can_keep(at)
   claim (old settled).is_prefix_of(settled) and @has_settled(settled[old settled.size..], old self)
+  claim @last == old @last
 
   // Only the first few holes go, and never none, or the callers would loop forever.
   claim @held.size < old @held.size and @held == (old @held).last_items(@held.size)
-
-  if @owed_pass.take() is some(back) {
-    settled.push(if @is_near(back, @held[at]) { @kept } else { back })
-  }
 
   count = @find_exit(@held, at) else @held.size
   @kept = @held[at]

@@ -1,9 +1,10 @@
 import random
+import ./retrace { Retracer }
 
 fn points(pairs: [(i16, i16)]) -> List<Point> { pairs.map(((x, y)) => Point(x, y)) }
 
 fn merged(run: [Point], shortest: Minimum = 4) -> List<Point> {
-  var merger = Merger(run[0], shortest), kept: List<Point> = [run[0]]
+  var merger = Retracer(run[0], shortest), kept: List<Point> = [run[0]]
   for hole in run[1..] { kept.append(merger.add(hole)) }
   kept + merger.finish()
 }
@@ -301,9 +302,9 @@ test "a long stitch enters a wide knot on the same side as the design's does" {
 }
 
 test "a needle that dithers for a long time doesn't fill the memory" {
-  var merger = Merger(Point(0, 0), 4)
-  for i in 0..10_000 { expect merger.add(Point(20 + i % 3, i % 2)).is_empty() }
-  expect merger.held.size == 7  // Its six holes, and the one that it's at.
+  var run = Retracer(Point(0, 0), 4)
+  for i in 0..10_000 { expect run.add(Point(20 + i % 3, i % 2)).is_empty() }
+  expect run.merger.held.size == 7  // Its six holes, and the one that it's at.
 }
 
 test "a knot that stays around its first hole doesn't gain holes as it goes on" {
