@@ -6,11 +6,9 @@
 // sides. It may be a cluster's last hole, so a cluster is held until the one after it has ended
 // too. Then the first corner is kept, or else the first hole, and the holes near it merge into it.
 // They only do so until the needle leaves it, since a line that comes back may have a corner there.
+import ./corners { can_keep, find_exit }
 import ./grid { Point, is_spaced, spans_under }
 import ./limits { Minimum }
-
-// Rounding to the grid can put a hole of a straight line this far off it.
-const grid_noise = 1.0
 
 // Rounding can point a step that's shorter than this in almost any direction.
 const clear_step = 2
@@ -105,22 +103,22 @@ fn Merger.has_come_back_from(self, distance: F64) -> Bool {
   @held[at..].any(hole => F64(hole.squared_distance(@last)) >= distance * distance)
 }
 
-// Whether the held hole at `at` is a full stitch away, and all those before it can merge into it.
-fn Merger.can_keep(self, at: Int) -> Bool {
-  0 <= at < @held.size
-    and not @is_near(@kept, @held[at])
-    and @held[..at].all(hole => @is_near(@held[at], hole))
+// Where in `held` the next hole to keep is.
+fn Merger.choose(self) -> Int {
+  require not @held.is_empty()
+
+  corners.choose(@kept, @held, @last, @shortest)
 }
 
 fn Merger.keep(edit self, at: Int, edit settled: List<Point>) {
-  proved require @can_keep(at)
+  proved require can_keep(@kept, @held, at, @shortest)
   claim (old settled).is_prefix_of(settled) and @has_settled(settled[old settled.size..], old self)
   claim @last == old @last
 
   // Only the first few holes go, and never none, or the callers would loop forever.
   claim @held.size < old @held.size and @held == (old @held).last_items(@held.size)
 
-  count = @find_exit(@held, at) else @held.size
+  count = find_exit(@held, at, @shortest) else @held.size
   @kept = @held[at]
   @merged.clear()
   @merged.extend(@held[at + 1..count])
@@ -128,22 +126,15 @@ fn Merger.keep(edit self, at: Int, edit settled: List<Point>) {
   settled.push(@kept)
 }
 
-// Finds the first hole after the one at `at` that isn't near it.
-fn Merger.find_exit(self, holes: [Point], at: Int) -> Int? {
-  require 0 <= at < holes.size
-
-  at + 1 + try holes[at + 1..].find_where(hole => not @is_near(holes[at], hole))
-}
-
 // Once the run has ended, only a sharp corner is kept in place of its end.
 fn Merger.choose_at_end(self) -> Int {
   require not @held.is_empty()
-  claim @can_keep(result)
+  claim can_keep(@kept, @held, result, @shortest)
 
   (at, end) = (@choose(), @held.size - 1)
-  if @find_exit(@held, at) is not none or @turns_sharply_to_end(at) { return at }
+  if find_exit(@held, at, @shortest) is not none or @turns_sharply_to_end(at) { return at }
   if not @is_near(@held[0], @last) { return 0 }
-  if @can_keep(end) { end } else { at }
+  if can_keep(@kept, @held, end, @shortest) { end } else { at }
 }
 
 // Rounding can make a right angle of any three holes on a small ring, so the turn has to be that
@@ -155,63 +146,4 @@ fn Merger.turns_sharply_to_end(self, at: Int) -> Bool {
   way_in = [@kept] + @merged + @held[..at]
   not corner.is_closer_than(clear_step, @last)
     and not way_in.any(hole => corner.is_blunt_turn(hole, @last))
-}
-
-// Narrows the held holes down to the next one to keep, and returns its position.
-fn Merger.choose(self) -> Int {
-  require not @held.is_empty()
-  claim @can_keep(result)
-
-  if @held.size == 1 { return 0 }
-
-  horizon = @horizon()
-  var holes = @held[..horizon], after = @held.get(horizon) else @last
-  loop {
-    invariant holes.size > 0 and holes.is_prefix_of(@held)
-    invariant every hole in holes { not spans_under(@kept, hole, @shortest) }
-
-    at = find_corner(@kept, holes, after) else return 0
-    corner = holes[at]
-    if @find_exit(holes, at) is some(exit) {
-      // The needle may have turned again since, so look again from nearer.
-      after = holes[exit]
-      holes = holes[..exit]
-    } else {
-      // A hole that's too far back to merge into the corner has to be settled first.
-      earlier = holes[..at].find_last_where(hole => not @is_near(corner, hole)) else return at
-      after = corner
-      holes = holes[..earlier + 1]
-    }
-  }
-}
-
-// How many held holes to choose among. A corner may not show against the holes that come after the
-// line has doubled back, so these stop where the needle leaves its first sharp turn.
-fn Merger.horizon(self) -> Int {
-  require not @held.is_empty()
-  claim 0 < result <= @held.size
-  claim every hole in @held[..result] { not spans_under(@kept, hole, @shortest) }
-
-  // A needle that's come back near the kept hole has turned around too.
-  var count = @held.find_where(hole => @is_near(@kept, hole)) else @held.size
-  for at, hole in @held {
-    if at >= count { break }
-
-    exit = @find_exit(@held[..count], at) else continue
-    if hole.is_sharp_turn(@kept, @held[exit]) { count = exit }
-  }
-
-  count
-}
-
-// Finds the hole that's the longest way around from `before` to `after`, unless it's on the line
-// between them. The hole that's furthest from that line may be beside the tip, if the corner's two
-// sides differ in length.
-fn find_corner(before: Point, holes: [Point], after: Point) -> Int? {
-  at = try holes.find_max_by(hole => before.distance(hole) + hole.distance(after))
-  if holes[at].squared_distance_to_stitch(before, after) > grid_noise * grid_noise {
-    at
-  } else {
-    none
-  }
 }
