@@ -1,11 +1,14 @@
-// Merges the tiny stitches of one run of sewing. It takes each stitch to be sewn just once, since
-// retrace.stet hides the extra passes of triple stitch from it.
+// Merges the tiny stitches of one run of sewing. This decides when to keep a hole, and corners.stet
+// chooses which. Triple stitch never gets here, since retrace.stet only passes each stitch on once.
 //
 // Holes in a row that are all too close to the first of them form a cluster. Between tiny stitches
 // on a grid nearly every turn is sharp, so a corner only shows against holes well away on both
 // sides. It may be a cluster's last hole, so a cluster is held until the one after it has ended
 // too. Then the first corner is kept, or else the first hole, and the holes near it merge into it.
 // They only do so until the needle leaves it, since a line that comes back may have a corner there.
+//
+// When the run ends, the holes that are still held have nothing more to be judged against. Its end
+// is then kept in place of a bend that's near it, unless that's a sharp corner.
 import ./corners { can_keep, find_exit }
 import ./grid { Point, is_spaced, spans_under }
 import ./limits { Minimum }
@@ -52,36 +55,10 @@ pub fn Merger.add(edit self, hole: Point) -> List<Point> {
   settled
 }
 
-// Returns the rest of the holes to keep. The run's end is one, unless it merges into a sharp
-// corner, or into a hole that's been kept already.
-pub fn Merger.finish(edit self) -> List<Point> {
-  claim @last == old @last and @has_settled(result, old self) and @held.size == 0
-
-  var settled = List<Point>()
-  while not @held.is_empty() { @keep(@choose_at_end(), edit settled) }
-
-  settled
-}
-
-// Each of these holes is still held, or has merged into one that's settled.
-pub spec fn Merger.accounts_for(self, holes: [Point], settled: [Point]) -> Bool {
-  every hole in holes {
-    @held.has(hole) or any kept in settled { spans_under(kept, hole, @shortest) }
-  }
-}
-
-// These holes have been kept since `before`, with no tiny stitch between them, and no held hole has
-// been lost.
-pub spec fn Merger.has_settled(self, holes: [Point], before: Merger) -> Bool {
-  @shortest == before.shortest
-    and @kept == (holes.last() else before.kept)
-    and is_spaced(before.kept, holes, @shortest)
-    and @accounts_for(before.held, holes)
-}
-
 fn Merger.is_near(self, a: Point, b: Point) -> Bool { a.is_closer_than(@shortest, b) }
 
-// Whether the needle has gone far enough past the first held cluster to judge it.
+// Whether the needle has gone far enough past the first held cluster to judge it. Its last
+// stitch began at `previous`.
 fn Merger.can_settle(self, previous: Point) -> Bool {
   require not @held.is_empty()
 
@@ -110,6 +87,7 @@ fn Merger.choose(self) -> Int {
   corners.choose(@kept, @held, @last, @shortest)
 }
 
+// Keeps the held hole at `at`. Those before it merge into it, as do those after until one leaves.
 fn Merger.keep(edit self, at: Int, edit settled: List<Point>) {
   proved require can_keep(@kept, @held, at, @shortest)
   claim (old settled).is_prefix_of(settled) and @has_settled(settled[old settled.size..], old self)
@@ -126,19 +104,43 @@ fn Merger.keep(edit self, at: Int, edit settled: List<Point>) {
   settled.push(@kept)
 }
 
-// Once the run has ended, only a sharp corner is kept in place of its end.
+// Returns the rest of the holes to keep. The run's end is one, unless it merges into a sharp
+// corner, or into a hole that's been kept already.
+pub fn Merger.finish(edit self) -> List<Point> {
+  claim @last == old @last and @has_settled(result, old self) and @held.size == 0
+
+  var settled = List<Point>()
+  while not @held.is_empty() { @keep(@choose_at_end(), edit settled) }
+
+  settled
+}
+
+// Where in `held` the next hole to keep is, now that the last of them is the run's end.
 fn Merger.choose_at_end(self) -> Int {
   require not @held.is_empty()
   claim can_keep(@kept, @held, result, @shortest)
 
-  (at, end) = (@choose(), @held.size - 1)
-  if find_exit(@held, at, @shortest) is not none or @turns_sharply_to_end(at) { return at }
+  (usual, end) = (@choose(), @held.size - 1)
+
+  // The needle leaves the usual choice before the end, so keeping it costs the end nothing.
+  if find_exit(@held, usual, @shortest) is not none { return usual }
+
+  // The end would merge into it. A sharp corner is worth that, and the run stops short there.
+  if @turns_sharply_to_end(usual) { return usual }
+
+  // Any other bend gives way. The first held hole is kept if it's too far back to merge into the
+  // end, and the rest are then looked at again.
   if not @is_near(@held[0], @last) { return 0 }
-  if can_keep(@kept, @held, end, @shortest) { end } else { at }
+
+  // Otherwise all of them merge into the end.
+  if can_keep(@kept, @held, end, @shortest) { return end }
+
+  // That would make a tiny stitch, or leave a hole too far off to merge, so the bend stays.
+  usual
 }
 
-// Rounding can make a right angle of any three holes on a small ring, so the turn has to be that
-// sharp from every hole on the way in.
+// Whether the held hole at `at` is a sharp corner. Rounding can make a right angle of any three
+// holes on a small ring, so the turn has to be that sharp from every hole on the way in.
 fn Merger.turns_sharply_to_end(self, at: Int) -> Bool {
   require 0 <= at < @held.size
 
@@ -146,4 +148,20 @@ fn Merger.turns_sharply_to_end(self, at: Int) -> Bool {
   way_in = [@kept] + @merged + @held[..at]
   not corner.is_closer_than(clear_step, @last)
     and not way_in.any(hole => corner.is_blunt_turn(hole, @last))
+}
+
+// Each of these holes is still held, or has merged into one that's settled.
+pub spec fn Merger.accounts_for(self, holes: [Point], settled: [Point]) -> Bool {
+  every hole in holes {
+    @held.has(hole) or any kept in settled { spans_under(kept, hole, @shortest) }
+  }
+}
+
+// These holes have been kept since `before`, with no tiny stitch between them, and no held hole has
+// been lost.
+pub spec fn Merger.has_settled(self, holes: [Point], before: Merger) -> Bool {
+  @shortest == before.shortest
+    and @kept == (holes.last() else before.kept)
+    and is_spaced(before.kept, holes, @shortest)
+    and @accounts_for(before.held, holes)
 }
