@@ -51,7 +51,7 @@ pub fn find_exit(holes: [Point], at: Int, shortest: Minimum) -> Int? {
 }
 
 // How many held holes to choose among. A corner may not show against the holes that come after the
-// line has doubled back, so these stop where the needle leaves its first sharp turn.
+// line has doubled back, so these stop where the needle leaves its first turn back.
 fn count_candidates(kept: Point, held: [Point], shortest: Minimum) -> Int {
   proved require held.size > 0 and not spans_under(kept, held[0], shortest)
   claim 0 < result <= held.size
@@ -63,7 +63,7 @@ fn count_candidates(kept: Point, held: [Point], shortest: Minimum) -> Int {
     if at >= count { break }
 
     exit = find_exit(held[..count], at, shortest) else continue
-    if hole.is_sharp_turn(kept, held[exit]) { count = exit }
+    if hole.turns_back(kept, held[exit]) { count = exit }
   }
 
   count

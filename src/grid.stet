@@ -88,19 +88,19 @@ pub fn Point.is_near_line(self, length: Length, start: Point, end: Point) -> Boo
 pub fn Point.is_near_segment(self, length: Length, start: Point, end: Point) -> Bool {
   claim if result { lies_near_segment(self, start, end, length) }
 
-  if not start.is_sharp_turn(self, end) { return @is_within(length, start) }
-  if not end.is_sharp_turn(self, start) { return @is_within(length, end) }
+  if not start.turns_back(self, end) { return @is_within(length, start) }
+  if not end.turns_back(self, start) { return @is_within(length, end) }
   @is_near_line(length, start, end)
 }
 
 // Whether a needle turns here by more than a right angle, on its way from `before` to `after`.
-pub fn Point.is_sharp_turn(self, before: Point, after: Point) -> Bool {
+pub fn Point.turns_back(self, before: Point, after: Point) -> Bool {
   (@x - before.x) * (after.x - @x) + (@y - before.y) * (after.y - @y) < 0
 }
 
-// Whether it turns by less than a right angle.
-pub fn Point.is_blunt_turn(self, before: Point, after: Point) -> Bool {
-  (@x - before.x) * (after.x - @x) + (@y - before.y) * (after.y - @y) > 0
+// Whether it turns by a right angle or more.
+pub fn Point.turns_sharply(self, before: Point, after: Point) -> Bool {
+  (@x - before.x) * (after.x - @x) + (@y - before.y) * (after.y - @y) <= 0
 }
 
 pub proof fn triangle_inequality(from: Point, via: Point, to: Point, first: Int, second: Int) {

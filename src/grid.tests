@@ -1,9 +1,11 @@
 const origin = Point(0, 0)
 
-test "a right angle isn't a sharp turn" {
+test "a right angle is sharp, but doesn't turn back" {
   corner = Point(100, 0)
-  expect corner.is_sharp_turn(origin, each(Point(99, 100), origin))
-  expect not corner.is_sharp_turn(origin, each(Point(100, 100), Point(200, 0)))
+  expect corner.turns_back(origin, each(Point(99, 100), origin))
+  expect not corner.turns_back(origin, each(Point(100, 100), Point(200, 0)))
+  expect corner.turns_sharply(origin, Point(100, 100))
+  expect not corner.turns_sharply(origin, Point(101, 100))
 }
 
 test "a line is endless, and the distance itself counts as near" {

@@ -147,7 +147,7 @@ fn Merger.turns_sharply_to_end(self, at: Int) -> Bool {
   corner = @held[at]
   way_in = [@kept] + @merged + @held[..at]
   not corner.is_closer_than(clear_step, @last)
-    and not way_in.any(hole => corner.is_blunt_turn(hole, @last))
+    and way_in.all(hole => corner.turns_sharply(hole, @last))
 }
 
 // Each of these holes is still held, or has merged into one that's settled.

@@ -278,7 +278,7 @@ test "any outline keeps its end, and its right and sharper corners in order" {
 
     var at = 0
     for i in 1..corners.size - 1 {
-      if corners[i].is_blunt_turn(corners[i - 1], corners[i + 1]) { continue }
+      if not corners[i].turns_sharply(corners[i - 1], corners[i + 1]) { continue }
 
       while at < kept.size and kept[at].squared_distance(corners[i]) > blur { at += 1 }
       expect at < kept.size

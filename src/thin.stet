@@ -126,7 +126,7 @@ fn Thinner.add(edit self, hole: Point) -> List<Point> {
   claim @given == old @given + [hole] and @has_settled(result, old self)
 
   var settled = List<Point>()
-  if @held.last_items(2) is [before, last] and last.is_sharp_turn(before, hole) {
+  if @held.last_items(2) is [before, last] and last.turns_back(before, hole) {
     settled = @end_row()
   } else if @open_row().size > max_row_stitches {
     settled = @keep_all(is_overlong: true)
