@@ -1,3 +1,4 @@
+import ./helpers/notation { destination, parsed, points, spelled }
 import ./limits { CutJumps, RowGap, defaults }
 import ./thin_model { Patch, split_rows }
 
@@ -10,15 +11,8 @@ fn clean_and_count(design: [Move], limits: Limits) -> (List<Move>, Tally) {
 
 fn clean(design: [Move], limits: Limits) -> List<Move> { clean_and_count(design, limits).0 }
 
-// Reads moves that are separated by commas, where "3 4" is short for "stitch 3 4".
-fn parsed(design: Str) -> List<Move> {
-  design.split_text(", ").filter_map(line => {
-    moves.parse(if line[0].is_letter() { "{line}" } else { "stitch {line}" })
-  })
-}
-
 fn cleaned(design: Str, limits: Limits = defaults) -> Text {
-  clean(parsed(design), limits).map(move => move.line().replace("stitch ", "")).join(", ")
+  spelled(clean(parsed(design), limits))
 }
 
 // A stitch from 0 0 to 14 0, with its locks and its cut.
@@ -100,7 +94,7 @@ test "a run of one tiny stitch becomes one hole" {
 }
 
 test "the middle of a star is eased, and its points stay" {
-  tips = [Point(40, 0), Point(0, 40), Point(-40, 0), Point(0, -40), Point(30, 30), Point(-30, -30)]
+  tips = points("40 0, 0 40, -40 0, 0 -40, 30 30, -30 -30")
   star = tips.flat_map(tip => [Move.stitch(Point(0, 0)), Move.stitch(tip)])
   output = clean(star, defaults)
 
@@ -409,13 +403,6 @@ fn Choices.limits(self) -> Limits {
 
 // These checks read the output as a machine would, with their own arithmetic.
 fn distance(a: Point, b: Point) -> F64 { F64((a.x - b.x).pow(2) + (a.y - b.y).pow(2)).sqrt() }
-
-fn destination(move: Move) -> Point? {
-  match move {
-    :stitch(to) | :jump(to) => to
-    :color(_) | :cut => none
-  }
-}
 
 // Returns the number of stitches in the lock that these holes have to start with.
 fn check_lock(holes: [Point], limits: Limits) -> Int {

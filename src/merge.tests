@@ -1,7 +1,6 @@
 import random
+import ./helpers/notation { points }
 import ./retrace { Retracer }
-
-fn points(pairs: [(i16, i16)]) -> List<Point> { pairs.map(((x, y)) => Point(x, y)) }
 
 fn merged(run: [Point], shortest: Minimum = 4) -> List<Point> {
   var merger = Retracer(run[0], shortest), kept: List<Point> = [run[0]]
@@ -23,7 +22,7 @@ fn crawl(corners: [Point]) -> List<Point> {
 }
 
 test "tiny stitches on a line are merged, and its ends stay" {
-  expect merged(crawl(points([(0, 0), (14, 0)]))) == points([(0, 0), (4, 0), (8, 0), (14, 0)])
+  expect merged(crawl(points("0 0, 14 0"))) == points("0 0, 4 0, 8 0, 14 0")
 }
 
 test "a straight line keeps its exact end, at any length and slope" {
@@ -35,97 +34,93 @@ test "a straight line keeps its exact end, at any length and slope" {
 }
 
 test "rounding near the end of a straight line isn't taken for a corner" {
-  run = points([(0, 0), (0, 2), (-1, 3), (-2, 4), (-2, 6), (-3, 7), (-3, 9), (-4, 10), (-5, 11)])
+  run = points("0 0, 0 2, -1 3, -2 4, -2 6, -3 7, -3 9, -4 10, -5 11")
   expect merged(run).last() == Point(-5, 11)
 }
 
 test "stitches of the minimum length or more are left alone" {
-  run = points([(0, 0), (4, 0), (8, 0), (8, 4), (8, 0), (50, 0)])
+  run = points("0 0, 4 0, 8 0, 8 4, 8 0, 50 0")
   expect merged(run) == run
 }
 
 test "a knot of tiny stitches becomes one hole" {
-  run = points([(0, 0), (20, 0), (21, 1), (20, 1), (21, -1), (20, 0), (20, 0), (40, 0)])
-  expect merged(run) == points([(0, 0), (20, 0), (40, 0)])
+  run = points("0 0, 20 0, 21 1, 20 1, 21 -1, 20 0, 20 0, 40 0")
+  expect merged(run) == points("0 0, 20 0, 40 0")
 }
 
 test "a corner is kept, whichever end of a tiny stitch it's at" {
-  expected = points([(0, 0), (22, 0), (22, 20)])
-  expect merged(points([(0, 0), (20, 0), (22, 0), (22, 20)])) == expected
-  expect merged(points([(0, 0), (22, 0), (22, 2), (22, 20)])) == expected
+  expected = points("0 0, 22 0, 22 20")
+  expect merged(points("0 0, 20 0, 22 0, 22 20")) == expected
+  expect merged(points("0 0, 22 0, 22 2, 22 20")) == expected
 }
 
 test "a corner is kept just before the end of a run" {
-  expect merged(points([(0, 0), (20, 0), (20, 3)])) == points([(0, 0), (20, 0)])
+  expect merged(points("0 0, 20 0, 20 3")) == points("0 0, 20 0")
 }
 
 test "a run only stops short at a turn of a right angle or more, that's 2 or more from its end" {
-  side = each(points([(0, 0), (20, 0)]), points([(0, 0), (15, 0), (17, 0), (20, 0)]))
-  for end in points([(20, 2), (19, 3), (18, 0)]) {
-    expect merged(side + [end]).last() == Point(20, 0)
-  }
+  side = each(points("0 0, 20 0"), points("0 0, 15 0, 17 0, 20 0"))
+  for end in points("20 2, 19 3, 18 0") { expect merged(side + [end]).last() == Point(20, 0) }
 
-  for end in points([(21, 3), (22, 2), (20, 1), (19, 1)]) {
-    expect merged(side + [end]).last() == end
-  }
+  for end in points("21 3, 22 2, 20 1, 19 1") { expect merged(side + [end]).last() == end }
 }
 
 test "shapes of tiny stitches keep every corner, at any size" {
-  side = i16(each(6..40))
+  side = each(6..40)
   corners = each(
-    points([(0, 0), (side, 0), (side, side), (0, side), (0, 0)]),
-    points([(0, 0), (side, side), (2 * side, 0), (side, -side), (0, 0)]),
-    points([(0, 0), (2 * side, 0), (side, side), (0, 0)]),
-    points([(0, 0), (side, 0), (0, 0), (side, 0)]),
+    points("0 0, {side} 0, {side} {side}, 0 {side}, 0 0"),
+    points("0 0, {side} {side}, {2 * side} 0, {side} {-side}, 0 0"),
+    points("0 0, {2 * side} 0, {side} {side}, 0 0"),
+    points("0 0, {side} 0, 0 0, {side} 0"),
   )
 
   expect merged(crawl(corners)).filter(hole => corners.has(hole)) == corners
 }
 
 test "a right angle on a slope keeps its tip" {
-  side = points([(-6, 5), (-6, 4), (-5, 4), (-4, 3), (-3, 2), (-2, 2), (-2, 1), (-1, 1), (0, 0)])
-  other_side = points([(1, 1), (1, 2), (2, 2), (2, 3), (3, 4), (4, 5), (4, 6)])
-  expect merged(side + other_side) == points([(-6, 5), (0, 0), (4, 6)])
+  side = points("-6 5, -6 4, -5 4, -4 3, -3 2, -2 2, -2 1, -1 1, 0 0")
+  other_side = points("1 1, 1 2, 2 2, 2 3, 3 4, 4 5, 4 6")
+  expect merged(side + other_side) == points("-6 5, 0 0, 4 6")
 }
 
 test "a line that doubles back keeps its second corner" {
-  way_in = points([(0, 0), (-1, -2), (-3, -4), (-4, -7), (-6, -9), (-7, -11)])
-  way_back = points([(-5, -9), (-2, -8), (0, -6)])
-  way_out = points([(1, -9), (3, -11), (4, -14), (5, -17)])
+  way_in = points("0 0, -1 -2, -3 -4, -4 -7, -6 -9, -7 -11")
+  way_back = points("-5 -9, -2 -8, 0 -6")
+  way_out = points("1 -9, 3 -11, 4 -14, 5 -17")
   kept = merged(way_in + way_back + way_out)
   expect kept.has(Point(-7, -11)) and kept.has(Point(0, -6))
 }
 
 test "a corner is kept just after a step back over the same holes" {
-  way_in = points([(0, 0), (2, 3), (4, 6), (6, 9), (8, 12), (10, 15)])
-  way_back = points([(8, 12), (6, 9)])
-  way_out = points([(8, 12), (11, 14), (13, 17), (16, 14), (19, 12), (22, 9)])
+  way_in = points("0 0, 2 3, 4 6, 6 9, 8 12, 10 15")
+  way_back = points("8 12, 6 9")
+  way_out = points("8 12, 11 14, 13 17, 16 14, 19 12, 22 9")
   expect merged(way_in + way_back + way_out).has(Point(13, 17))
 }
 
 test "a run reaches its end just after a step back" {
-  way_in = points([(0, 0), (2, -3), (5, -6), (8, -4), (10, -1), (13, 1)])
-  way_back = points([(11, -2), (9, -4)])
-  way_out = points([(11, -1), (14, 1), (16, 4)])
+  way_in = points("0 0, 2 -3, 5 -6, 8 -4, 10 -1, 13 1")
+  way_back = points("11 -2, 9 -4")
+  way_out = points("11 -1, 14 1, 16 4")
   expect merged(way_in + way_back + way_out).last() == Point(16, 4)
 }
 
 test "a step back of the minimum or more doesn't cost the line its next corner" {
-  (side, back, forward) = (i16(each(8..16)), i16(each(4..8)), i16(each(6..12)))
+  (side, back, forward) = (each(8..16), each(4..8), each(6..12))
   x = side - back + forward
-  run = crawl(points([(0, 0), (side, 0), (side - back, 0), (x, 0), (x, 9)]))
+  run = crawl(points("0 0, {side} 0, {side - back} 0, {x} 0, {x} 9"))
   expect merged(run).has(Point(x, 0))
 }
 
 test "a side of one stitch keeps all its passes, though it ends beside a held hole" {
-  run = points([(0, 0), (3, 2), (5, 4), (1, 1), (5, 4), (1, 1), (5, 4), (3, 6), (0, 7)])
-  expect merged(run, 3) == points([(0, 0), (5, 4), (1, 1), (5, 4), (1, 1), (5, 4), (0, 7)])
+  run = points("0 0, 3 2, 5 4, 1 1, 5 4, 1 1, 5 4, 3 6, 0 7")
+  expect merged(run, 3) == points("0 0, 5 4, 1 1, 5 4, 1 1, 5 4, 0 7")
 }
 
 test "the stem of a T starts on its bar" {
-  bar = points([(0, 0), (3, 0), (6, 0), (9, 0), (12, 0), (15, 0), (12, 0), (9, 0)])
-  stem = points([(9, 3), (9, 6), (9, 9)])
-  expect merged(bar + stem).last_items(3) == points([(15, 0), (9, 0), (9, 9)])
+  bar = points("0 0, 3 0, 6 0, 9 0, 12 0, 15 0, 12 0, 9 0")
+  stem = points("9 3, 9 6, 9 9")
+  expect merged(bar + stem).last_items(3) == points("15 0, 9 0, 9 9")
 }
 
 fn rounded(x: F64, y: F64) -> Point {
@@ -287,18 +282,18 @@ test "any outline keeps its end, and its right and sharper corners in order" {
 }
 
 test "a cluster that's wider than the minimum keeps a hole on each side" {
-  run = points([(0, 0), (20, 0), (20, 3), (20, -3), (40, 20)])
-  expect merged(run) == points([(0, 0), (20, 3), (20, -3), (40, 20)])
+  run = points("0 0, 20 0, 20 3, 20 -3, 40 20")
+  expect merged(run) == points("0 0, 20 3, 20 -3, 40 20")
 }
 
 test "a long stitch leaves a wide knot on the same side as the design's does" {
-  run = points([(0, 0), (57, 54), (60, 55), (60, 56), (58, 51), (57, 55), (58, 59), (9, 71)])
-  expect merged(run) == points([(0, 0), (60, 56), (58, 51), (57, 55), (58, 59), (9, 71)])
+  run = points("0 0, 57 54, 60 55, 60 56, 58 51, 57 55, 58 59, 9 71")
+  expect merged(run) == points("0 0, 60 56, 58 51, 57 55, 58 59, 9 71")
 }
 
 test "a long stitch enters a wide knot on the same side as the design's does" {
-  run = points([(-4, -4), (24, -16), (24, -14), (24, -13), (24, -11), (26, -15), (14, -26)])
-  expect merged(run, 3) == points([(-4, -4), (24, -16), (24, -11), (26, -15), (14, -26)])
+  run = points("-4 -4, 24 -16, 24 -14, 24 -13, 24 -11, 26 -15, 14 -26")
+  expect merged(run, 3) == points("-4 -4, 24 -16, 24 -11, 26 -15, 14 -26")
 }
 
 test "a needle that dithers for a long time doesn't fill the memory" {
@@ -308,7 +303,7 @@ test "a needle that dithers for a long time doesn't fill the memory" {
 }
 
 test "a knot that stays around its first hole doesn't gain holes as it goes on" {
-  knot = points([(20, 0), (22, 0), (20, 2), (18, 0), (20, -2)])
+  knot = points("20 0, 22 0, 20 2, 18 0, 20 -2")
   run = List.filled_by(1000, i => knot[i % knot.size])
   expect merged([Point(0, 0)] + run).size <= 3
 }
@@ -374,8 +369,8 @@ test "any run keeps the same holes, in order, however often its stitches are ret
 }
 
 test "a full stitch keeps its three passes beside a tiny one" {
-  run = retraced(points([(0, 0), (2, 0), (20, 0), (22, 0), (22, 20)]), 1)
-  expect merged(run) == points([(0, 0), (20, 0), (2, 0), (22, 0), (22, 20), (22, 0), (22, 20)])
+  run = retraced(points("0 0, 2 0, 20 0, 22 0, 22 20"), 1)
+  expect merged(run) == points("0 0, 20 0, 2 0, 22 0, 22 20, 22 0, 22 20")
 }
 
 test "triple stitch with nothing tiny is left alone" (steps: [(Twitch, Twitch)]) {

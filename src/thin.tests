@@ -1,4 +1,4 @@
-import ./grid { Coordinate }
+import ./helpers/notation { points }
 import ./thin_model { Patch }
 
 fn thin_and_count(run: [Point], gap: RowGap, shortest: Minimum) -> (List<Point>, Tally) {
@@ -16,27 +16,15 @@ fn thin(run: [Point], gap: RowGap, shortest: Minimum = 4) -> List<Point> {
   thin_and_count(run, gap, shortest).0
 }
 
-fn coordinate(word: Str) -> Coordinate { word.to_int() else panic("not a number") }
-
-// Thins holes that are written as in "0 0, 3 4".
-fn thinned(run: Str, gap: RowGap, shortest: Minimum = 4) -> Text {
-  holes = run.split_text(", ").map(hole => {
-    words = hole.words().list()
-    Point(coordinate(words[0]), coordinate(words[1]))
-  })
-
-  thin(holes, gap, shortest).map(hole => "{hole.x} {hole.y}").join(", ")
-}
-
 fn stays(run: Str, gap: RowGap, shortest: Minimum = 4) -> Bool {
-  thinned(run, gap, shortest) == run
+  thin(points(run), gap, shortest) == points(run)
 }
 
 test "rows are dropped beside the same first row until the gap is used up" {
   satin = "0 0, 1 20, 2 0, 3 20, 4 0, 5 20, 6 0, 7 20"
   expect stays(satin, 3)
-  expect thinned(satin, 4) == "0 0, 1 20, 4 0, 5 20, 6 0, 7 20"
-  expect thinned(satin, 6) == "0 0, 1 20, 6 0, 7 20"
+  expect thin(points(satin), 4) == points("0 0, 1 20, 4 0, 5 20, 6 0, 7 20")
+  expect thin(points(satin), 6) == points("0 0, 1 20, 6 0, 7 20")
 }
 
 test "fewer than five rows are kept" {
@@ -44,20 +32,20 @@ test "fewer than five rows are kept" {
 }
 
 test "an edge may slant by up to three times the gap" {
-  expect thinned("0 0, 0 40, 0 6, 0 46, 0 12, 0 52", 4) == "0 0, 0 40, 0 12, 0 52"
+  expect thin(points("0 0, 0 40, 0 6, 0 46, 0 12, 0 52"), 4) == points("0 0, 0 40, 0 12, 0 52")
   expect stays("0 0, 0 40, 0 6, 0 46, 1 12, 0 52", 4)
   expect stays("0 0, 0 40, 0 6, 0 46, 0 12, 1 52", 4)
 }
 
 test "a point or a notch in either edge is kept" {
-  expect thinned("0 0, 0 20, 2 -2, 2 18, 4 0, 4 20", 4) == "0 0, 0 20, 4 0, 4 20"
+  expect thin(points("0 0, 0 20, 2 -2, 2 18, 4 0, 4 20"), 4) == points("0 0, 0 20, 4 0, 4 20")
   middle = each("2 -3, 2 20", "2 3, 2 20", "2 0, 2 23", "2 0, 2 17")
   expect stays("0 0, 0 20, {middle}, 4 0, 4 20", 4)
 }
 
 test "a drop never leaves a tiny stitch" {
   fill = "0 0, 0 20, 1 0, 1 22, 0 17, 2 0, 2 22"
-  expect thinned(fill, 4, shortest: 3) == "0 0, 0 20, 0 17, 2 0, 2 22"
+  expect thin(points(fill), 4, shortest: 3) == points("0 0, 0 20, 0 17, 2 0, 2 22")
   expect stays(fill, 4, shortest: 4)
 }
 
@@ -91,7 +79,7 @@ test "each of the five rows has to be straight" {
 
 test "a row that ends where it starts isn't plain" {
   open = "0 0, 0 6, 0 0, 0 6, 0 0, 0 1, 1 1, 1 0"
-  expect thinned(open, 4, shortest: 1) == "0 0, 0 6, 0 0, 0 1, 1 1, 1 0"
+  expect thin(points(open), 4, shortest: 1) == points("0 0, 0 6, 0 0, 0 1, 1 1, 1 0")
   expect stays("{open}, 0 0", 4, shortest: 1)
 }
 
@@ -102,12 +90,13 @@ test "thinning goes on after a row that's too long" {
 
 test "a row stays plain when its new start bends it" {
   // From 0 40, the row through 5 30 is no longer straight.
-  expect thinned("0 0, 0 40, 2 0, 5 40, 5 30, 5 0, 6 40, 7 0, 8 40", 8) == "0 0, 0 40, 7 0, 8 40"
+  expect thin(points("0 0, 0 40, 2 0, 5 40, 5 30, 5 0, 6 40, 7 0, 8 40"), 8)
+    == points("0 0, 0 40, 7 0, 8 40")
 }
 
 test "nothing is dropped beside a row whose new start is also its end" {
   rest = "15 0, 10 0, 20 2, 15 1, 30 4, 25 3"
-  expect thinned("-9 0, 10 0, 5 0, 20 0, {rest}", 7) == "-9 0, 10 0, {rest}"
+  expect thin(points("-9 0, 10 0, 5 0, 20 0, {rest}"), 7) == points("-9 0, 10 0, {rest}")
 }
 
 test "a row or a run of any length is held a short stretch at a time" {
