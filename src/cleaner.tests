@@ -1,19 +1,8 @@
-import ./helpers/notation { destination, parsed, points, spelled }
+import ./helpers/designs { Choices, Offset, Small, Step, Twitch, design_of, moved, stitches }
+import ./helpers/notation { destination, parsed, points }
+import ./helpers/running { clean, clean_and_count, cleaned, merged }
 import ./limits { CutJumps, RowGap, defaults }
 import ./thin_model { Patch, split_rows }
-
-fn clean_and_count(design: [Move], limits: Limits) -> (List<Move>, Tally) {
-  var cleaner = Cleaner(limits), output = List<Move>()
-  for move in design { output.append(cleaner.add(move)) }
-  output.append(cleaner.finish())
-  (output, cleaner.tally)
-}
-
-fn clean(design: [Move], limits: Limits) -> List<Move> { clean_and_count(design, limits).0 }
-
-fn cleaned(design: Str, limits: Limits = defaults) -> Text {
-  spelled(clean(parsed(design), limits))
-}
 
 // A stitch from 0 0 to 14 0, with its locks and its cut.
 const first_thread = "jump 0 0, 0 0, 7 0, 14 0, 7 0, 0 0, 14 0, 7 0, 0 0, 7 0, 14 0, cut"
@@ -342,65 +331,6 @@ test "a jump that's merged away isn't cut, even for a machine that cuts at every
   expect cleaned(design, cutting_by(1)) == cleaned(design).trim_suffix("cut") + "jump 40 0"
 }
 
-// Generated designs mix tiny moves with long ones, so that clusters and short jumps are common.
-type Twitch = Int where -5 <= it <= 5
-type Small = Int where 0 <= it <= 6
-type Offset = tiny(Twitch, Twitch) | long(i8, i8)
-type Step = stitches(List<Offset>) | jump(Offset) | color(Bool) | cut
-
-fn moved(from: Point, offset: Offset) -> Point {
-  match offset {
-    :tiny(x, y) => Point(from.x + x, from.y + y)
-    :long(x, y) => Point(from.x + x, from.y + y)
-  }
-}
-
-fn design_of(steps: [Step], start: Point = Point(0, 0)) -> List<Move> {
-  var design = List<Move>(), at = start
-  for step in steps {
-    match step {
-      :stitches(offsets) => for offset in offsets {
-        at = moved(at, offset)
-        design.push(:stitch(at))
-      }
-      :jump(offset) => {
-        at = moved(at, offset)
-        design.push(:jump(at))
-      }
-      :color(is_red) => design.push(:color(if is_red { "red" } else { "navy" }))
-      :cut => design.push(:cut)
-    }
-  }
-
-  design
-}
-
-data Choices {
-  min: Small,
-  stitch: Small,
-  lock: Small,
-  jump: Small,
-  radius: Small,
-  holes: Small,
-  nudge: Small,
-}
-
-fn Choices.limits(self) -> Limits {
-  min_stitch = 1 + @min
-  max_stitch = 2 * min_stitch + 2 + @stitch * @stitch
-  Limits {
-    min_stitch,
-    max_stitch,
-    lock_stitch: min(2 + @lock, max_stitch),
-    max_jump: min(@jump * @jump, max_stitch),
-    crowd_radius: @radius,
-    crowd_holes: 1 + @holes,
-    max_nudge: @nudge,
-    row_gap: 0,
-    cut_jumps: 0,
-  }
-}
-
 // These checks read the output as a machine would, with their own arithmetic.
 fn distance(a: Point, b: Point) -> F64 { F64((a.x - b.x).pow(2) + (a.y - b.y).pow(2)).sqrt() }
 
@@ -678,8 +608,6 @@ test "both ends of a short jump are eased" {
   check_easing(List.filled_by(40, i => dash[i % 2]), defaults)
 }
 
-fn stitches(holes: [Point]) -> List<Move> { holes.map(hole => Move.stitch(hole)) }
-
 test "with thinning on, a patch comes out safe whatever interrupts it" (
   patch: Patch,
   interruptions: List<(u8, Step)>,
@@ -696,12 +624,6 @@ test "with thinning on, a patch comes out safe whatever interrupts it" (
   limits = Limits { ..each(defaults, choices.limits()), row_gap: 1 + 2 * gap }
   check_safety(design, limits)
   check_nothing_is_tiny(design, limits)
-}
-
-fn merged(run: [Point], limits: Limits) -> List<Point> {
-  var merger = Retracer(run[0], limits.min_stitch), holes: List<Point> = [run[0]]
-  for hole in run[1..] { holes.append(merger.add(hole)) }
-  holes + merger.finish()
 }
 
 // Of several jumps in a row, this keeps the last.
@@ -724,7 +646,7 @@ test "thinned patches are sewn just as if the design had only their kept rows" (
   var design = List<Move>(), sparse = List<Move>(), tally = Tally {}
   for patch in [patches.0, patches.1] {
     run = patch.run(1)
-    (kept, dropped) = split_rows(merged(run, limits), row_gap, limits.min_stitch)
+    (kept, dropped) = split_rows(merged(run, limits.min_stitch), row_gap, limits.min_stitch)
     start: List<Move> = [:jump(run[0]), :stitch(run[0])]
     end: List<Move> = [:cut, :jump(run[run.size - 1])]
     design += start + stitches(run[1..]) + end

@@ -1,12 +1,8 @@
 import random
+import ./helpers/designs { Twitch, wander }
 import ./helpers/notation { points }
+import ./helpers/running { merged }
 import ./retrace { Retracer }
-
-fn merged(run: [Point], shortest: Minimum = 4) -> List<Point> {
-  var merger = Retracer(run[0], shortest), kept: List<Point> = [run[0]]
-  for hole in run[1..] { kept.append(merger.add(hole)) }
-  kept + merger.finish()
-}
 
 // Joins the corners with stitches of one grid step.
 fn crawl(corners: [Point]) -> List<Point> {
@@ -308,18 +304,6 @@ test "a knot that stays around its first hole doesn't gain holes as it goes on" 
   expect merged([Point(0, 0)] + run).size <= 3
 }
 
-type Twitch = Int where -4 <= it <= 4
-
-fn wander(steps: [(Twitch, Twitch)]) -> List<Point> {
-  var at = Point(0, 0), run: List<Point> = [at]
-  for (x, y) in steps {
-    at = Point(at.x + x, at.y + y)
-    run.push(at)
-  }
-
-  run
-}
-
 test "merging goes to the end, and leaves no tiny stitch" (steps: [(Twitch, Twitch)]) {
   (run, shortest) = (wander(steps), each(1, 2, 4, 7))
   kept = merged(run, shortest)
@@ -355,8 +339,8 @@ fn retraced(run: [Point], times: Int) -> List<Point> {
 test "any run keeps the same holes, in order, however often its stitches are retraced" (
   steps: [(Twitch, Twitch)],
 ) {
-  (run, shortest) = (wander(steps), each(1, 2, 4, 7))
-  (once, bold) = (merged(run, shortest), merged(retraced(run, each(1, 2)), shortest))
+  (run, shortest, times) = (wander(steps), each(1, 2, 4, 7), each(1, 2))
+  (once, bold) = (merged(run, shortest), merged(retraced(run, times), shortest))
   expect bold.last() == once.last()
 
   var found = 0
@@ -365,7 +349,10 @@ test "any run keeps the same holes, in order, however often its stitches are ret
   }
 
   expect found == once.size
-  if steps.all(((x, y)) => x * x + y * y < shortest * shortest) { expect bold == once }
+
+  // Tiny stitches keep none of their extra passes.
+  tiny = wander(steps.filter(((x, y)) => x * x + y * y < shortest * shortest))
+  expect merged(retraced(tiny, times), shortest) == merged(tiny, shortest)
 }
 
 test "a full stitch keeps its three passes beside a tiny one" {
