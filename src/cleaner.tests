@@ -1,3 +1,7 @@
+import ./helpers/checks {
+  Hole, check_machine_rules, check_nothing_is_tiny, check_safety, distance, distance_to_line,
+  holes_of,
+}
 import ./helpers/designs { Choices, Offset, Small, Step, Twitch, design_of, moved, stitches }
 import ./helpers/notation { destination, parsed, points }
 import ./helpers/running { clean, clean_and_count, cleaned, merged }
@@ -331,52 +335,6 @@ test "a jump that's merged away isn't cut, even for a machine that cuts at every
   expect cleaned(design, cutting_by(1)) == cleaned(design).trim_suffix("cut") + "jump 40 0"
 }
 
-// These checks read the output as a machine would, with their own arithmetic.
-fn distance(a: Point, b: Point) -> F64 { F64((a.x - b.x).pow(2) + (a.y - b.y).pow(2)).sqrt() }
-
-// Returns the number of stitches in the lock that these holes have to start with.
-fn check_lock(holes: [Point], limits: Limits) -> Int {
-  count = if holes[2] == holes[0] { 2 } else { 4 }
-  expect holes[count] == holes[0]
-  for i in 0..count {
-    expect 0.0 < distance(holes[i], holes[i + 1]) <= F64(limits.lock_stitch)
-  }
-
-  count
-}
-
-fn check_machine_rules(output: [Move], limits: Limits) {
-  var at: Point? = none, holes = List<Point>()
-  for move in output {
-    match move {
-      :stitch(to) => {
-        expect at is some(from) and distance(from, to) <= F64(limits.max_stitch)
-        if holes.last() is some(hole) { expect distance(hole, to) <= F64(limits.max_stitch) }
-        holes.push(to)
-      }
-      :jump(to) => if holes.last() is some(hole) {
-        expect distance(hole, to) <= F64(limits.max_jump)
-      }
-      :color(_) => { expect holes.is_empty() }
-      :cut => {
-        expect check_lock(holes, limits) + check_lock(holes.reversed(), limits) < holes.size
-        holes.clear()
-      }
-    }
-
-    at = destination(move) else at
-  }
-
-  expect holes.is_empty()
-}
-
-fn check_safety(design: [Move], limits: Limits) {
-  output = clean(design, limits)
-  check_machine_rules(output, limits)
-  expect output.filter(move => move is :color(_)) == design.filter(move => move is :color(_))
-  expect output.filter_map(destination).last() == design.filter_map(destination).last()
-}
-
 test "any design comes out safe, in its own colors, and ends in place" (
   steps: List<Step>,
   choices: Choices,
@@ -395,15 +353,6 @@ fn sewn_lines(stream: [Move]) -> List<(Point, Point)> {
   lines
 }
 
-fn distance_to_line(hole: Point, from: Point, to: Point) -> F64 {
-  if from == to { return distance(hole, from) }
-
-  (x, y) = (F64(hole.x - from.x), F64(hole.y - from.y))
-  (width, height) = (F64(to.x - from.x), F64(to.y - from.y))
-  part = ((x * width + y * height) / (width * width + height * height)).clamp(0.0, 1.0)
-  ((x - part * width).powi(2) + (y - part * height).powi(2)).sqrt()
-}
-
 fn distance_to_lines(hole: Point, lines: [(Point, Point)]) -> F64 {
   distances = lines.map(((from, to)) => distance_to_line(hole, from, to))
   distances.min_by(length => length) else F64.infinity()
@@ -416,44 +365,6 @@ test "with the default options, not even a lock strays far from the design" (ste
   // A lock that has no stitch to follow goes sideways, from a hole that may be eased.
   reach = F64(defaults.lock_stitch + 1 + defaults.max_nudge)
   for (_, hole) in sewn { expect distance_to_lines(hole, wanted) <= reach }
-}
-
-// A hole of the output. The locks' holes are only listed beside the one that they secure.
-data Hole {
-  at: Point,
-  position: Int,        // Among all of the output's holes.
-  from: Point? = none,  // The hole before it on the same thread.
-  by_jump: Bool = false,
-  opening_lock: List<Point> = [],
-  closing_lock: List<Point> = [],
-}
-
-fn holes_of(output: [Move], limits: Limits) -> List<Hole> {
-  var holes = List<Hole>(), thread = List<Hole>(), position = 0
-  for i, move in output {
-    if move is :stitch(at) {
-      thread.push(Hole {
-        at,
-        position,
-        from: thread.last()?.at,
-        by_jump: output[i - 1] is :jump(_),
-      })
-
-      position += 1
-    }
-
-    if move is :cut {
-      places = thread.map(hole => hole.at)
-      start = 1 + check_lock(places, limits)
-      end = places.size - check_lock(places.reversed(), limits)
-      holes.push(Hole { ..thread[0], opening_lock: places[1..start] })
-      holes.extend(thread[start..end])
-      holes[holes.size - 1].closing_lock = places[end..]
-      thread.clear()
-    }
-  }
-
-  holes
 }
 
 // The two ends of the stitch that makes this hole, which are the same if a jump leads to it.
@@ -531,20 +442,6 @@ test "nothing is tiny, but for a lock that's nearly as long as it may be" (
   choices: Choices,
 ) {
   check_nothing_is_tiny(design_of(steps), each(defaults, choices.limits()))
-}
-
-fn check_nothing_is_tiny(design: [Move], limits: Limits) {
-  shortest = F64(limits.min_stitch)
-  holes = holes_of(clean(design, limits), limits)
-  for hole in holes {
-    if hole.from is some(from) { expect distance(from, hole.at) >= shortest }
-
-    var from = hole.at
-    for to in hole.opening_lock + hole.closing_lock {
-      expect distance(from, to) >= min(shortest, F64(limits.lock_stitch - 2))
-      from = to
-    }
-  }
 }
 
 // Whether the stitch or the jump that leads to this hole may be this long.
