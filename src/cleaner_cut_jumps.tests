@@ -28,7 +28,7 @@ fn Pause.steps(self) -> List<Step> {
 }
 
 // Adds a `cut` line wherever the design's last `count` moves were all jumps.
-fn with_jumps_as_cuts(design: [Move], count: CutJumps) -> List<Move> {
+fn design_with_cut_lines(design: [Move], count: CutJumps) -> List<Move> {
   var edited = List<Move>()
   for move in design {
     edited.push(move)
@@ -38,8 +38,8 @@ fn with_jumps_as_cuts(design: [Move], count: CutJumps) -> List<Move> {
   edited
 }
 
-// Edits each cut of a cleaned design, as someone would by hand.
-fn with_cuts_as_jumps(output: [Move], count: CutJumps) -> List<Move> {
+// Replaces each `cut` line of a cleaned design with `count` jumps, as someone would by hand.
+fn output_for_machine(output: [Move], count: CutJumps) -> List<Move> {
   var edited = List<Move>()
   for i, move in output {
     if move is :cut and output[i - 1] is :stitch(hole) {
@@ -50,6 +50,15 @@ fn with_cuts_as_jumps(output: [Move], count: CutJumps) -> List<Move> {
   }
 
   edited
+}
+
+// From 2 up, the option does just what editing the design and then the output would.
+fn check_cut_jumps(design: [Move], limits: Limits) {
+  for cut_jumps in 2..=9 {
+    (output, tally) = clean_and_count(design_with_cut_lines(design, cut_jumps), limits)
+    expect clean_and_count(design, Limits { ..limits, cut_jumps })
+      == (output_for_machine(output, cut_jumps), tally)
+  }
 }
 
 // What a machine that's set to `count` does. It leaves out the jumps that go nowhere.
@@ -146,12 +155,7 @@ test "writing any design's cuts as jumps changes nothing else" (
   row_gap: Small,
 ) {
   design = design_with_hops(steps, hops) + stitches(patch.run(1))
-  limits = Limits { ..each(defaults, choices.limits()), row_gap }
-  for cut_jumps in 2..=9 {
-    (output, tally) = clean_and_count(with_jumps_as_cuts(design, cut_jumps), limits)
-    expect clean_and_count(design, Limits { ..limits, cut_jumps })
-      == (with_cuts_as_jumps(output, cut_jumps), tally)
-  }
+  check_cut_jumps(design, Limits { ..each(defaults, choices.limits()), row_gap })
 }
 
 test "any design is cut where its jumps would have made the machine cut, and nowhere else" (
@@ -159,11 +163,7 @@ test "any design is cut where its jumps would have made the machine cut, and now
   choices: Choices,
 ) {
   design = design_of(pauses.flat_map(pause => pause.steps()))
-  limits = each(defaults, choices.limits())
-  for cut_jumps in 2..=9 {
-    expect clean(design, Limits { ..limits, cut_jumps })
-      == with_cuts_as_jumps(clean(with_jumps_as_cuts(design, cut_jumps), limits), cut_jumps)
-  }
+  check_cut_jumps(design, each(defaults, choices.limits()))
 }
 
 test "a machine that cuts at jumps sews any design safely, with locks at each of its cuts" (
@@ -195,5 +195,5 @@ test "a machine that cuts at every jump only gains a cut for each jump that had 
   expect counted == tally
   expect as_sewn(output, 1).count(move => move is :cut)
     == plain.count(move => move is :cut) + uncut_jumps
-  if uncut_jumps == 0 { expect output == with_cuts_as_jumps(plain, 1) }
+  if uncut_jumps == 0 { expect output == output_for_machine(plain, 1) }
 }
