@@ -23,3 +23,6 @@ pub fn destination(move: Move) -> Point? {
 }
 
 expect points("0 0, 3 -4") == [Point(0, 0), Point(3, -4)]
+
+// A stitch from 0 0 to 14 0, with its locks and its cut.
+pub const first_thread = "jump 0 0, 0 0, 7 0, 14 0, 7 0, 0 0, 14 0, 7 0, 0 0, 7 0, 14 0, cut"
