@@ -5,6 +5,9 @@ import ../moves { Move }
 import ./notation { destination }
 import ./running { clean }
 
+// Rounding to the grid moves a hole by up to half a unit each way.
+pub const rounding = 0.71
+
 pub fn distance(a: Point, b: Point) -> F64 { F64((a.x - b.x).pow(2) + (a.y - b.y).pow(2)).sqrt() }
 
 pub fn distance_to_line(hole: Point, from: Point, to: Point) -> F64 {
@@ -24,6 +27,11 @@ pub data Hole {
   by_jump: Bool = false,
   opening_lock: List<Point> = [],
   closing_lock: List<Point> = [],
+}
+
+// The two ends of the stitch that makes this hole, which are the same if a jump leads to it.
+pub fn Hole.line(self) -> (Point, Point) {
+  (if @by_jump { @at } else { @from else @at }, @at)
 }
 
 pub fn holes_of(output: [Move], limits: Limits) -> List<Hole> {
