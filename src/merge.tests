@@ -4,6 +4,8 @@ import ./helpers/notation { points }
 import ./helpers/running { merged }
 import ./retrace { Retracer }
 
+const tip = Point(0, 0)
+
 // Joins the corners with stitches of one grid step.
 fn crawl(corners: [Point]) -> List<Point> {
   var at = corners[0], run: List<Point> = [at]
@@ -17,21 +19,60 @@ fn crawl(corners: [Point]) -> List<Point> {
   run
 }
 
+fn rounded(x: F64, y: F64) -> Point {
+  Point(x.round().to_int_clamped(-999, 999), y.round().to_int_clamped(-999, 999))
+}
+
+fn polar(length: Int, degrees: Int) -> Point {
+  angle = F64(degrees).to_radians()
+  rounded(F64(length) * angle.cos(), F64(length) * angle.sin())
+}
+
+// Joins the corners as a shrunken design does, with even stitches that are rounded to the grid.
+fn shrunken(corners: [Point], stitch: F64) -> List<Point> {
+  var run: List<Point> = [corners[0]]
+  for i in 1..corners.size {
+    (from, to) = (corners[i - 1], corners[i])
+    count = (from.distance(to) / stitch).ceil().to_int_clamped(1, 999)
+    for done in 1..=count {
+      part = F64(done) / F64(count)
+      run.push(
+        rounded(F64(from.x) + F64(to.x - from.x) * part, F64(from.y) + F64(to.y - from.y) * part)
+      )
+    }
+  }
+
+  run
+}
+
+// How far along a line each of its holes is. The last stitch is whatever is left over.
+fn spacing(length: F64, stitch: F64) -> List<F64> {
+  count = (length / stitch).ceil().to_int_clamped(1, 999)
+  List.filled_by(count, i => F64(i) * stitch) + [length]
+}
+
+// The corners of a line whose sides are all at least one and a half minimums long. Most of its
+// turns double back, and some go right back along the side before.
+fn scribble(edit rng: random.Rng, shortest: Minimum) -> List<Point> {
+  var at = Point(0, 0), corners: List<Point> = [at], heading = rng.below(360)
+  while corners.size < 7 {
+    spread = [0, 30, 90, 180][rng.below(4)]
+    turn = 180 - spread + rng.below(2 * spread + 1)
+    side = polar(shortest + rng.below(2 * shortest), heading + turn)
+    if 4 * side.squared_distance(Point(0, 0)) < 9 * shortest * shortest { continue }
+
+    heading += turn
+    at = Point(at.x + side.x, at.y + side.y)
+    corners.push(at)
+  }
+
+  corners
+}
+
+// Lines and knots.
+
 test "tiny stitches on a line are merged, and its ends stay" {
   expect merged(crawl(points("0 0, 14 0"))) == points("0 0, 4 0, 8 0, 14 0")
-}
-
-test "a straight line keeps its exact end, at any length and slope" {
-  (length, stitch) = (each(5..30), each(1.0, 2.5))
-  for slope in 0..360 {
-    end = polar(length, slope)
-    expect merged(shrunken([Point(0, 0), end], stitch)).last() == end
-  }
-}
-
-test "rounding near the end of a straight line isn't taken for a corner" {
-  run = points("0 0, 0 2, -1 3, -2 4, -2 6, -3 7, -3 9, -4 10, -5 11")
-  expect merged(run).last() == Point(-5, 11)
 }
 
 test "stitches of the minimum length or more are left alone" {
@@ -44,21 +85,60 @@ test "a knot of tiny stitches becomes one hole" {
   expect merged(run) == points("0 0, 20 0, 40 0")
 }
 
+test "a cluster that's wider than the minimum keeps a hole on each side" {
+  run = points("0 0, 20 0, 20 3, 20 -3, 40 20")
+  expect merged(run) == points("0 0, 20 3, 20 -3, 40 20")
+}
+
+test "a long stitch leaves a wide knot on the same side as the design's does" {
+  run = points("0 0, 57 54, 60 55, 60 56, 58 51, 57 55, 58 59, 9 71")
+  expect merged(run) == points("0 0, 60 56, 58 51, 57 55, 58 59, 9 71")
+}
+
+test "a long stitch enters a wide knot on the same side as the design's does" {
+  run = points("-4 -4, 24 -16, 24 -14, 24 -13, 24 -11, 26 -15, 14 -26")
+  expect merged(run, 3) == points("-4 -4, 24 -16, 24 -11, 26 -15, 14 -26")
+}
+
+test "a needle that dithers for a long time doesn't fill the memory" {
+  var run = Retracer(Point(0, 0), 4)
+  for i in 0..10_000 { expect run.add(Point(20 + i % 3, i % 2)).is_empty() }
+  expect run.merger.held.size == 7  // Its six holes, and the one that it's at.
+}
+
+test "a knot that stays around its first hole doesn't gain holes as it goes on" {
+  knot = points("20 0, 22 0, 20 2, 18 0, 20 -2")
+  run = List.filled_by(1000, i => knot[i % knot.size])
+  expect merged([Point(0, 0)] + run).size <= 3
+}
+
+test "merging goes to the end, and leaves no tiny stitch" (steps: [(Twitch, Twitch)]) {
+  (run, shortest) = (wander(steps), each(1, 2, 4, 7))
+  kept = merged(run, shortest)
+  expect kept[kept.size - 1].is_closer_than(shortest, run[run.size - 1])
+  expect kept.all(hole => run.has(hole))
+  expect run.all(hole => kept.any(near => near.is_closer_than(shortest, hole)))
+  for i in 1..kept.size { expect not kept[i].is_closer_than(shortest, kept[i - 1]) }
+}
+
+test "each hole merges in its turn, and not into an earlier stroke" (steps: [(Twitch, Twitch)]) {
+  // Going over the very same holes again is dithering, which may be left out.
+  run = Set.of(wander(steps)).keys()
+  shortest = each(2, 4, 7)
+  kept = merged(run, shortest)
+  var at = 0
+  for hole in run {
+    while at < kept.size and not kept[at].is_closer_than(shortest, hole) { at += 1 }
+    expect at < kept.size
+  }
+}
+
+// Corners.
+
 test "a corner is kept, whichever end of a tiny stitch it's at" {
   expected = points("0 0, 22 0, 22 20")
   expect merged(points("0 0, 20 0, 22 0, 22 20")) == expected
   expect merged(points("0 0, 22 0, 22 2, 22 20")) == expected
-}
-
-test "a corner is kept just before the end of a run" {
-  expect merged(points("0 0, 20 0, 20 3")) == points("0 0, 20 0")
-}
-
-test "a run only stops short at a turn of a right angle or more, that's 2 or more from its end" {
-  side = each(points("0 0, 20 0"), points("0 0, 15 0, 17 0, 20 0"))
-  for end in points("20 2, 19 3, 18 0") { expect merged(side + [end]).last() == Point(20, 0) }
-
-  for end in points("21 3, 22 2, 20 1, 19 1") { expect merged(side + [end]).last() == end }
 }
 
 test "shapes of tiny stitches keep every corner, at any size" {
@@ -94,13 +174,6 @@ test "a corner is kept just after a step back over the same holes" {
   expect merged(way_in + way_back + way_out).has(Point(13, 17))
 }
 
-test "a run reaches its end just after a step back" {
-  way_in = points("0 0, 2 -3, 5 -6, 8 -4, 10 -1, 13 1")
-  way_back = points("11 -2, 9 -4")
-  way_out = points("11 -1, 14 1, 16 4")
-  expect merged(way_in + way_back + way_out).last() == Point(16, 4)
-}
-
 test "a step back of the minimum or more doesn't cost the line its next corner" {
   (side, back, forward) = (each(8..16), each(4..8), each(6..12))
   x = side - back + forward
@@ -113,69 +186,6 @@ test "the stem of a T starts on its bar" {
   stem = points("9 3, 9 6, 9 9")
   expect merged(bar + stem).last_items(3) == points("15 0, 9 0, 9 9")
 }
-
-fn rounded(x: F64, y: F64) -> Point {
-  Point(x.round().to_int_clamped(-999, 999), y.round().to_int_clamped(-999, 999))
-}
-
-fn polar(length: Int, degrees: Int) -> Point {
-  angle = F64(degrees).to_radians()
-  rounded(F64(length) * angle.cos(), F64(length) * angle.sin())
-}
-
-// Joins the corners as a shrunken design does, with even stitches that are rounded to the grid.
-fn shrunken(corners: [Point], stitch: F64) -> List<Point> {
-  var run: List<Point> = [corners[0]]
-  for i in 1..corners.size {
-    (from, to) = (corners[i - 1], corners[i])
-    count = (from.distance(to) / stitch).ceil().to_int_clamped(1, 999)
-    for done in 1..=count {
-      part = F64(done) / F64(count)
-      run.push(
-        rounded(F64(from.x) + F64(to.x - from.x) * part, F64(from.y) + F64(to.y - from.y) * part)
-      )
-    }
-  }
-
-  run
-}
-
-// How far along a line each of its holes is. The last stitch is whatever is left over.
-fn spacing(length: F64, stitch: F64) -> List<F64> {
-  count = (length / stitch).ceil().to_int_clamped(1, 999)
-  List.filled_by(count, i => F64(i) * stitch) + [length]
-}
-
-test "a straight line reaches its end, wherever it lies between the grid's lines" {
-  (shortest, stitch) = (each(3, 4, 7), each(0.7, 1.0, 1.5, 2.0, 2.5, 3.0, 3.5, 5.0))
-  (x, y) = each((0.0, 0.0), (0.4, 0.1), (0.5, 0.5))
-  for slope in 0..360 {
-    angle = F64(slope).to_radians()
-    for length in shortest + 2..5 * shortest {
-      run = spacing(F64(length), stitch)
-        .map(along => rounded(x + along * angle.cos(), y + along * angle.sin()))
-      expect merged(run, shortest).last() == run.last()
-    }
-  }
-}
-
-test "a ring of radius 5 or more is closed, wherever it starts" {
-  (shortest, stitch) = (each(2, 3, 4, 7), each(0.7, 1.0, 1.5, 2.0, 2.5, 3.0, 3.5, 4.0, 5.0))
-  (x, y) = each((0.0, 0.0), (0.4, 0.1), (0.5, 0.5))
-  for size in [5.0, 5.5, 6.0, 7.0, 8.0, 12.0, 20.0] {
-    radius = size * F64(max(shortest, 4)) / 4.0
-    for start in 0..360 {
-      ring = spacing(radius * F64(360).to_radians(), stitch).map(along => {
-        angle = F64(start).to_radians() + along / radius
-        rounded(x + radius * angle.cos(), y + radius * angle.sin())
-      })
-
-      expect merged(ring, shortest).last() == ring.last()
-    }
-  }
-}
-
-const tip = Point(0, 0)
 
 test "a right angle or a sharper one keeps its tip, at every slope" {
   (shortest, angle, stitch) = (each(3, 4, 7), each(20, 45, 70, 90, -90), each(0.5, 1.0, 1.4, 2.5))
@@ -235,24 +245,6 @@ test "two corners in a row are both kept, however the line doubles back" {
   }
 }
 
-// The corners of a line whose sides are all at least one and a half minimums long. Most of its
-// turns double back, and some go right back along the side before.
-fn scribble(edit rng: random.Rng, shortest: Minimum) -> List<Point> {
-  var at = Point(0, 0), corners: List<Point> = [at], heading = rng.below(360)
-  while corners.size < 7 {
-    spread = [0, 30, 90, 180][rng.below(4)]
-    turn = 180 - spread + rng.below(2 * spread + 1)
-    side = polar(shortest + rng.below(2 * shortest), heading + turn)
-    if 4 * side.squared_distance(Point(0, 0)) < 9 * shortest * shortest { continue }
-
-    heading += turn
-    at = Point(at.x + side.x, at.y + side.y)
-    corners.push(at)
-  }
-
-  corners
-}
-
 test "any outline keeps its end, and its right and sharper corners in order" {
   (shortest, stitch) = (each(3, 4, 7), each(1.0, 1.4, 2.0, 2.5, 3.0, 3.6, 5.0))
   blur = if stitch < 2.0 { 2 } else { 0 }
@@ -272,50 +264,64 @@ test "any outline keeps its end, and its right and sharper corners in order" {
   }
 }
 
-test "a cluster that's wider than the minimum keeps a hole on each side" {
-  run = points("0 0, 20 0, 20 3, 20 -3, 40 20")
-  expect merged(run) == points("0 0, 20 3, 20 -3, 40 20")
+// The end of a run.
+
+test "a straight line keeps its exact end, at any length and slope" {
+  (length, stitch) = (each(5..30), each(1.0, 2.5))
+  for slope in 0..360 {
+    end = polar(length, slope)
+    expect merged(shrunken([Point(0, 0), end], stitch)).last() == end
+  }
 }
 
-test "a long stitch leaves a wide knot on the same side as the design's does" {
-  run = points("0 0, 57 54, 60 55, 60 56, 58 51, 57 55, 58 59, 9 71")
-  expect merged(run) == points("0 0, 60 56, 58 51, 57 55, 58 59, 9 71")
+test "rounding near the end of a straight line isn't taken for a corner" {
+  run = points("0 0, 0 2, -1 3, -2 4, -2 6, -3 7, -3 9, -4 10, -5 11")
+  expect merged(run).last() == Point(-5, 11)
 }
 
-test "a long stitch enters a wide knot on the same side as the design's does" {
-  run = points("-4 -4, 24 -16, 24 -14, 24 -13, 24 -11, 26 -15, 14 -26")
-  expect merged(run, 3) == points("-4 -4, 24 -16, 24 -11, 26 -15, 14 -26")
+test "a corner is kept just before the end of a run" {
+  expect merged(points("0 0, 20 0, 20 3")) == points("0 0, 20 0")
 }
 
-test "a needle that dithers for a long time doesn't fill the memory" {
-  var run = Retracer(Point(0, 0), 4)
-  for i in 0..10_000 { expect run.add(Point(20 + i % 3, i % 2)).is_empty() }
-  expect run.merger.held.size == 7  // Its six holes, and the one that it's at.
+test "a run only stops short at a turn of a right angle or more, that's 2 or more from its end" {
+  side = each(points("0 0, 20 0"), points("0 0, 15 0, 17 0, 20 0"))
+  for end in points("20 2, 19 3, 18 0") { expect merged(side + [end]).last() == Point(20, 0) }
+
+  for end in points("21 3, 22 2, 20 1, 19 1") { expect merged(side + [end]).last() == end }
 }
 
-test "a knot that stays around its first hole doesn't gain holes as it goes on" {
-  knot = points("20 0, 22 0, 20 2, 18 0, 20 -2")
-  run = List.filled_by(1000, i => knot[i % knot.size])
-  expect merged([Point(0, 0)] + run).size <= 3
+test "a run reaches its end just after a step back" {
+  way_in = points("0 0, 2 -3, 5 -6, 8 -4, 10 -1, 13 1")
+  way_back = points("11 -2, 9 -4")
+  way_out = points("11 -1, 14 1, 16 4")
+  expect merged(way_in + way_back + way_out).last() == Point(16, 4)
 }
 
-test "merging goes to the end, and leaves no tiny stitch" (steps: [(Twitch, Twitch)]) {
-  (run, shortest) = (wander(steps), each(1, 2, 4, 7))
-  kept = merged(run, shortest)
-  expect kept[kept.size - 1].is_closer_than(shortest, run[run.size - 1])
-  expect kept.all(hole => run.has(hole))
-  expect run.all(hole => kept.any(near => near.is_closer_than(shortest, hole)))
-  for i in 1..kept.size { expect not kept[i].is_closer_than(shortest, kept[i - 1]) }
+test "a straight line reaches its end, wherever it lies between the grid's lines" {
+  (shortest, stitch) = (each(3, 4, 7), each(0.7, 1.0, 1.5, 2.0, 2.5, 3.0, 3.5, 5.0))
+  (x, y) = each((0.0, 0.0), (0.4, 0.1), (0.5, 0.5))
+  for slope in 0..360 {
+    angle = F64(slope).to_radians()
+    for length in shortest + 2..5 * shortest {
+      run = spacing(F64(length), stitch)
+        .map(along => rounded(x + along * angle.cos(), y + along * angle.sin()))
+      expect merged(run, shortest).last() == run.last()
+    }
+  }
 }
 
-test "each hole merges in its turn, and not into an earlier stroke" (steps: [(Twitch, Twitch)]) {
-  // Going over the very same holes again is dithering, which may be left out.
-  run = Set.of(wander(steps)).keys()
-  shortest = each(2, 4, 7)
-  kept = merged(run, shortest)
-  var at = 0
-  for hole in run {
-    while at < kept.size and not kept[at].is_closer_than(shortest, hole) { at += 1 }
-    expect at < kept.size
+test "a ring of radius 5 or more is closed, wherever it starts" {
+  (shortest, stitch) = (each(2, 3, 4, 7), each(0.7, 1.0, 1.5, 2.0, 2.5, 3.0, 3.5, 4.0, 5.0))
+  (x, y) = each((0.0, 0.0), (0.4, 0.1), (0.5, 0.5))
+  for size in [5.0, 5.5, 6.0, 7.0, 8.0, 12.0, 20.0] {
+    radius = size * F64(max(shortest, 4)) / 4.0
+    for start in 0..360 {
+      ring = spacing(radius * F64(360).to_radians(), stitch).map(along => {
+        angle = F64(start).to_radians() + along / radius
+        rounded(x + radius * angle.cos(), y + radius * angle.sin())
+      })
+
+      expect merged(ring, shortest).last() == ring.last()
+    }
   }
 }
