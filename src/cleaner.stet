@@ -60,10 +60,7 @@ pub fn Cleaner.add(edit self, move: Move) -> List<Move> {
 
   match move {
     :stitch(to) => @stitch(to)
-    :jump(to) => {
-      @jump(to)
-      if @cuts_at_next_jump() { @cut() }
-    }
+    :jump(to) => @jump(to)
     :cut => @cut()
     :color(name) => {
       @cut()
@@ -71,9 +68,10 @@ pub fn Cleaner.add(edit self, move: Move) -> List<Move> {
     }
   }
 
+  @count_jumps(move)
+
   prove @is_in_step()
   prove every mark in (old self).design().marks { @covers(mark) or @holds(mark) }
-  @jumps = if move is :jump(_) { min(@jumps + 1, @limits().cut_jumps) } else { 0 }
   @given = proof_only(@given + [move])
   @needle.take_moves()
 }
@@ -88,8 +86,22 @@ pub fn Cleaner.finish(edit self) -> List<Move> {
   @add(:cut)
 }
 
-// One jump alone never asks for a cut, so that a tiny one can still be merged away.
-fn Cleaner.cuts_at_next_jump(self) -> Bool { 2 <= @limits().cut_jumps <= @jumps + 1 }
+// A design may write a cut as jumps in a row, so this cuts the thread if the move that's just been
+// made is the last of them. One jump alone never asks for a cut, so a tiny one can be merged away.
+fn Cleaner.count_jumps(edit self, move: Move) {
+  proved require @is_in_step()
+  claim @is_in_step() and @continues(old self) and @loses_none(old self)
+  claim @jumps == if move is :jump(_) { min(old @jumps + 1, @limits().cut_jumps) } else { 0 }
+  claim if @jumps >= 2 and @jumps == @limits().cut_jumps {
+    @run is none and (@position is none or @needle.output.machine().at == @position)
+  } else {
+    identical(self, Cleaner { ..old self, jumps: @jumps })
+  }
+
+  limit = @limits().cut_jumps
+  @jumps = if move is :jump(_) { min(@jumps + 1, limit) } else { 0 }
+  if @jumps >= 2 and @jumps == limit { @cut() }
+}
 
 fn Cleaner.stitch(edit self, to: Point) {
   proved require @is_in_step()
