@@ -1,6 +1,18 @@
 // The filter: it takes a design's moves one at a time, and gives back the cleaned ones.
-// Stitches are merged, thinned, divided and eased in that order, and last the needle adds the
-// locks.
+//
+// `add` hands each move to `stitch`, `jump` or `cut`. A hole then goes through these stages in
+// order. Some wait to see what follows it, so those are ended before a cut.
+//
+//   `merge`        merges tiny stitches. `run` has the holes that are waiting.
+//   `thin`         drops rows that are packed too tight. `thinner` has the rows that are waiting.
+//   `sew_to`       divides a long stitch.
+//   `sew_planned`  eases the hole that's waiting in `planned`, and gives it to the needle, which
+//                  adds the locks.
+//
+// The claims of `add` and `finish` are what callers rely on. Those of the private functions are
+// only steps in proving them, and cleaner_proof.stet explains their terms.
+part cleaner_proof
+
 import ./divide { divide }
 import ./ease { Link, suits }
 import ./grid { Point, is_spaced, spans_at_most, spans_under, triangle_inequality }
@@ -20,7 +32,7 @@ pub type Cleaner {
   pub readonly tally: Tally = Tally {},  // What thinning dropped from the runs that have ended.
   position: Point? = none,  // Where the design's last stitch or jump ended.
   jumps: CutJumps = 0,  // How many in a row it ends with, up to the number that makes a cut.
-  run: Retracer? = none,  // The sewing since the last jump or cut.
+  run: Retracer? = none,  // Merges the sewing since the last jump or cut.
   thinner: Thinner? = none,  // The same run's merged holes, if thinning is on.
   planned: Planned? = none,  // The next hole, which can't be eased until the one after is known.
 }
@@ -71,7 +83,7 @@ pub fn Cleaner.add(edit self, move: Move) -> List<Move> {
   @count_jumps(move)
 
   prove @is_in_step()
-  prove every mark in (old self).design().marks { @covers(mark) or @holds(mark) }
+  prove every mark in (old self).design().marks { @accounts_for(mark) }
   @given = proof_only(@given + [move])
   @needle.take_moves()
 }
@@ -90,7 +102,7 @@ pub fn Cleaner.finish(edit self) -> List<Move> {
 // made is the last of them. One jump alone never asks for a cut, so a tiny one can be merged away.
 fn Cleaner.count_jumps(edit self, move: Move) {
   proved require @is_in_step()
-  claim @is_in_step() and @continues(old self) and @loses_none(old self)
+  claim @is_in_step() and @has_only_sewn_since(old self) and @loses_nothing_waiting(old self)
   claim @jumps == if move is :jump(_) { min(old @jumps + 1, @limits().cut_jumps) } else { 0 }
   claim if @jumps >= 2 and @jumps == @limits().cut_jumps {
     @run is none and (@position is none or @needle.output.machine().at == @position)
@@ -105,14 +117,15 @@ fn Cleaner.count_jumps(edit self, move: Move) {
 
 fn Cleaner.stitch(edit self, to: Point) {
   proved require @is_in_step()
-  claim @is_in_step() and @builds_on(old self) and @loses_none(old self) and @position == to
-  claim @run?.last() == to and @has_taken(to) and @has_taken((old @position) else to)
+  claim @is_in_step() and @undoes_nothing(old self) and @loses_nothing_waiting(old self)
+  claim @position == to and @run?.last() == to
+  claim @accounts_for(@mark(to)) and @accounts_for(@mark((old @position) else to))
 
   from = @position else to
 
   // A tiny jump doesn't end the run, or a cluster of them would get past the merging.
-  continues = @run is some(run) and run.last().is_closer_than(@limits().min_stitch, from)
-  if not continues { @start_run(from) } else if @run?.last() != from { @merge(from) }
+  extends_run = @run is some(run) and run.last().is_closer_than(@limits().min_stitch, from)
+  if not extends_run { @start_run(from) } else if @run?.last() != from { @merge(from) }
   @merge(to)
   @position = to
 }
@@ -121,7 +134,8 @@ fn Cleaner.stitch(edit self, to: Point) {
 // lock there.
 fn Cleaner.jump(edit self, to: Point) {
   proved require @is_in_step()
-  claim @is_in_step() and @builds_on(old self) and @loses_none(old self) and @position == to
+  claim @is_in_step() and @undoes_nothing(old self) and @loses_nothing_waiting(old self)
+  claim @position == to
   claim if @run is none {
     @needle.output.machine().at == to
   } else {
@@ -140,8 +154,8 @@ fn Cleaner.jump(edit self, to: Point) {
 // Cuts at the last hole, and then makes up for its easing, and for any short jumps since.
 fn Cleaner.cut(edit self) {
   proved require @is_in_step()
-  claim @continues(old self) and @run is none and @planned is none and @needle.hole() is none
-  claim @thinner is none and @loses_none(old self)
+  claim @has_only_sewn_since(old self) and @loses_nothing_waiting(old self)
+  claim @run is none and @thinner is none and @planned is none and @needle.hole() is none
   claim if @position is some(at) { @needle.output.machine().at == at }
 
   @end_merging()
@@ -152,7 +166,7 @@ fn Cleaner.cut(edit self) {
 
 fn Cleaner.end_thread(edit self) {
   proved require @can_sew_planned()
-  claim @continues(old self) and @has_same_run(old self)
+  claim @has_only_sewn_since(old self) and @has_same_run(old self)
   claim @planned is none and @needle.hole() is none
 
   @sew_planned(none)
@@ -161,8 +175,8 @@ fn Cleaner.end_thread(edit self) {
 
 fn Cleaner.start_run(edit self, at: Point) {
   proved require @is_in_step() and (@position else at) == at
-  claim @continues(old self) and @is_merging() and @run?.last() == at
-  claim @loses_none(old self) and @has_taken(at)
+  claim @has_only_sewn_since(old self) and @is_merging() and @run?.last() == at
+  claim @loses_nothing_waiting(old self) and @accounts_for(@mark(at))
 
   @end_merging()
 
@@ -190,20 +204,20 @@ fn Cleaner.last_merged(self) -> Point? { @thinner?.last() else @planned?.hole }
 
 fn Cleaner.end_merging(edit self) {
   proved require @is_in_step()
-  claim @continues(old self) and @run is none and @follows_thinner()
+  claim @has_only_sewn_since(old self) and @run is none and @follows_thinner()
   claim if @planned is none { @needle.hole() is none }
-  claim @loses_none(old self)
+  claim @loses_nothing_waiting(old self)
 
   var run = @run.take() else return
   spec held = run.merger.held
   @thin(run.finish())
-  prove every hole in held { @has_taken(hole) }
+  prove every hole in held { @accounts_for(@mark(hole)) }
 }
 
 fn Cleaner.merge(edit self, hole: Point) {
   proved require @can_sew_planned() and @is_merging()
-  claim @continues(old self) and @is_merging() and @run?.last() == hole
-  claim @loses_none(old self) and @has_taken(hole)
+  claim @has_only_sewn_since(old self) and @is_merging() and @run?.last() == hole
+  claim @loses_nothing_waiting(old self) and @accounts_for(@mark(hole))
 
   edit run = @run else panic("a stitch starts a run first")
   kept = run.add(hole)
@@ -213,12 +227,12 @@ fn Cleaner.merge(edit self, hole: Point) {
 fn Cleaner.thin(edit self, holes: [Point]) {
   proved require @can_sew_planned() and @follows_thinner()
   proved require @last_merged() is some(from) and is_spaced(from, holes, @limits().min_stitch)
-  claim @continues(old self) and identical(@run, old @run) and @follows_thinner()
+  claim @has_only_sewn_since(old self) and identical(@run, old @run) and @follows_thinner()
   claim @last_merged() == (holes.last() else (old self).last_merged())
   claim if old @thinner is some(before) {
     @thinner is some(after) and after.given == before.given + holes
   } else {
-    every hole in holes { @covers_around(hole) }
+    every hole in holes { @is_done_around(hole) }
   }
 
   edit thinner = @thinner else return @sew_through(holes)
@@ -228,26 +242,26 @@ fn Cleaner.thin(edit self, holes: [Point]) {
 
 fn Cleaner.end_thinning(edit self) {
   proved require @can_sew_planned() and @follows_thinner()
-  claim @continues(old self) and identical(@run, old @run) and @thinner is none
-  claim @planned?.hole == (old self).last_merged() and @loses_none(old self)
+  claim @has_only_sewn_since(old self) and identical(@run, old @run) and @thinner is none
+  claim @planned?.hole == (old self).last_merged() and @loses_nothing_waiting(old self)
 
   var thinner = @thinner.take() else return
   @sew_through(thinner.finish())
   @tally.add(thinner.tally)
   @dropped = proof_only(@dropped + thinner.dropped_holes().map(hole => @mark(hole)))
-  prove every hole in thinner.dropped_holes() { @covers_around(hole) }
-  prove every hole in thinner.kept { @covers_around(hole) }
+  prove every hole in thinner.dropped_holes() { @is_done_around(hole) }
+  prove every hole in thinner.kept { @is_done_around(hole) }
 }
 
 fn Cleaner.sew_through(edit self, holes: [Point]) {
   proved require @can_sew_planned()
   proved require @planned is some(planned) and is_spaced(planned.hole, holes, @limits().min_stitch)
-  claim @continues(old self) and @has_same_run(old self)
+  claim @has_only_sewn_since(old self) and @has_same_run(old self)
   claim @planned?.hole == (holes.last() else (old @planned)?.hole)
-  claim every hole in holes { @covers_around(hole) }
+  claim every hole in holes { @is_done_around(hole) }
 
   for done, hole in holes {
-    invariant every earlier in holes[..done] { @covers_around(earlier) }
+    invariant every earlier in holes[..done] { @is_done_around(earlier) }
 
     @sew_to(hole)
   }
@@ -256,7 +270,7 @@ fn Cleaner.sew_through(edit self, holes: [Point]) {
 fn Cleaner.sew_to(edit self, to: Point) {
   proved require @can_sew_planned()
   proved require @planned is some(planned) and not is_tiny(planned.hole, to, @limits())
-  claim @continues(old self) and @has_same_run(old self) and @planned?.hole == to
+  claim @has_only_sewn_since(old self) and @has_same_run(old self) and @planned?.hole == to
 
   from = @planned?.hole else panic("a run starts with a hole")
   ends = divide(from, to, @limits().max_stitch)
@@ -271,7 +285,7 @@ fn Cleaner.plan(edit self, next: Planned) {
     @needle.hole() is none
   }
 
-  claim @continues(old self) and @has_same_run(old self) and @planned == next
+  claim @has_only_sewn_since(old self) and @has_same_run(old self) and @planned == next
 
   @sew_planned(Link { hole: next.hole, longest: @limits().reach(next.by_jump) })
   @planned = next
@@ -279,7 +293,7 @@ fn Cleaner.plan(edit self, next: Planned) {
 
 fn Cleaner.sew_planned(edit self, after: Link?) {
   proved require @can_sew_planned()
-  claim @continues(old self) and @has_same_run(old self) and @planned is none
+  claim @has_only_sewn_since(old self) and @has_same_run(old self) and @planned is none
   claim if old @planned is some(was) {
     @needle.hole() is some(sewn) and (sewn == was.hole or suits(after, sewn, @limits()))
   } else {
@@ -325,95 +339,5 @@ pub spec fn Cleaner.is_ready(self) -> Bool {
     and @jumps == min(design.jumps, @limits().cut_jumps)
     and @machine().colors == design.colors
     and (@run is none or @run?.last() == design.marks.last()?.at)
-    and every mark in design.marks { @covers(mark) or @holds(mark) }
-}
-
-spec fn Cleaner.mark(self, at: Point) -> Mark { @needle.output.machine().mark(at) }
-
-// It's been sewn or dropped, or it will be sewn once the planned hole is.
-spec fn Cleaner.covers(self, mark: Mark) -> Bool {
-  @needle.output.machine().has_sewn(mark, @limits())
-    or @has_dropped(mark)
-    or (mark == @mark(mark.at) and @is_tiny_step(mark.at))
-}
-
-spec fn Cleaner.has_reached_thinner(self, near: Point) -> Bool {
-  @thinner is some(thinner) and any hole in thinner.given { is_tiny(hole, near, @limits()) }
-}
-
-spec fn Cleaner.covers_around(self, hole: Point) -> Bool {
-  every near: Point {
-    if is_tiny(hole, near, @limits()) { @covers(@mark(near)) }
-  }
-}
-
-// It's waiting to be merged, or its run is still being thinned.
-spec fn Cleaner.holds(self, mark: Mark) -> Bool {
-  mark == @mark(mark.at)
-    and ((@run is some(run) and run.merger.held.has(mark.at)) or @has_reached_thinner(mark.at))
-}
-
-spec fn Cleaner.has_taken(self, hole: Point) -> Bool { @covers(@mark(hole)) or @holds(@mark(hole)) }
-
-spec fn Cleaner.loses_none(self, before: Cleaner) -> Bool {
-  every mark: Mark {
-    if before.holds(mark) { @covers(mark) or @holds(mark) }
-  }
-}
-
-// Each stage has got as far as the one before it says.
-spec fn Cleaner.is_in_step(self) -> Bool {
-  run = @run else return @thinner is none and @planned is none and @needle.hole() is none
-  @is_merging()
-    and @can_sew_planned()
-    and @position is some(at)
-    and spans_at_most(run.last(), at, @limits().max_jump)
-}
-
-spec fn Cleaner.is_merging(self) -> Bool {
-  @run is some(run)
-    and run.merger.shortest == @limits().min_stitch
-    and @last_merged() == run.sewn()
-    and @has_taken(run.last())
-    and @has_taken(run.previous())
-    and @follows_thinner()
-}
-
-// If there's a thinner, all that it has kept has been passed on.
-spec fn Cleaner.follows_thinner(self) -> Bool {
-  thinner = @thinner else return true
-  thinner.gap == @limits().row_gap
-    and thinner.gap > 0
-    and thinner.shortest == @limits().min_stitch
-    and @planned?.hole == thinner.kept.last()
-    and every hole in thinner.kept { @covers_around(hole) }
-}
-
-spec fn Cleaner.can_sew_planned(self) -> Bool {
-  (some(planned), some(hole)) = (@planned, @needle.hole()) else return true
-  planned.can_follow(hole, @limits())
-}
-
-// A stitch between the planned hole and this one would be tiny.
-spec fn Cleaner.is_tiny_step(self, hole: Point) -> Bool {
-  @planned is some(planned) and is_tiny(planned.hole, hole, @limits())
-}
-
-spec fn Planned.can_follow(self, from: Point, limits: Limits) -> Bool {
-  spans_at_most(from, @hole, limits.reach(@by_jump)) and not is_tiny(from, @hole, limits)
-}
-
-spec fn Cleaner.has_same_run(self, before: Cleaner) -> Bool {
-  identical(@run, before.run) and identical(@thinner, before.thinner)
-}
-
-// What every helper preserves.
-spec fn Cleaner.continues(self, before: Cleaner) -> Bool {
-  @builds_on(before) and @position == before.position and @can_sew_planned()
-}
-
-spec fn Cleaner.builds_on(self, before: Cleaner) -> Bool {
-  @needle.continues(before.needle) and every mark: Mark {
-    if before.covers(mark) { @covers(mark) }
-  }
+    and every mark in design.marks { @accounts_for(mark) }
 }
