@@ -3,6 +3,10 @@
 // A drop needs five plain rows together, so a row that isn't plain settles all of those before it.
 // Only plain rows are held, and at most four of those, along with the row that's still open.
 //
+// As in NOTES.md, an end is a hole where a row starts or stops, and those of the five rows are A to
+// F. They alternate between two edges: edge A goes through A, C and E, and edge B through B, D and
+// F. A drop takes out the second and third rows, and so C and D.
+//
 // A drop must keep each edge near the ends that it has lost already. Those are remembered once for
 // each place, and all lie along a stretch of at most three times the gap, so there are never many.
 import ./grid { Point, is_spaced, lies_near_line, lies_near_segment, spans_under }
@@ -22,6 +26,9 @@ pub fn Tally.add(edit self, other: Tally) {
   @holes = @holes.checked_add(other.holes) else panic("no design has that many holes")
 }
 
+// Where in `held` each end of the five rows is.
+data Positions { a: Int, b: Int, c: Int, d: Int, e: Int, f: Int }
+
 pub type Thinner {
   pub readonly tally: Tally = Tally {},
   pub readonly gap: RowGap,
@@ -31,16 +38,16 @@ pub type Thinner {
   pub readonly dropped: ProofOnly<List<DroppedRow>> = proof_only([]),
   row_ends: ProofOnly<List<Point>>,  // The start, and the end of every row that isn't dropped.
   held: List<Point>,  // The last hole that was kept, and then those that aren't settled.
-  ends: List<Int> = [],  // Where in `held` each row ends, but for the open one.
+  breaks: List<Int> = [],  // Where in `held` each row stops, but for the open one.
   is_overlong: Bool = false,  // The open row has too many stitches, so its start isn't held.
-  // The ends that were dropped just after the first held row's start, and its end, on their edges.
-  dropped_after_start: List<Point> = [],
-  dropped_after_end: List<Point> = [],
+  // The ends that have been dropped from each edge, just after A and just after B.
+  dropped_from_edge_a: List<Point> = [],
+  dropped_from_edge_b: List<Point> = [],
 }
   claim @held.size > 0 and @kept.last() == @held.first() and @given.last() == @held.last()
   claim every i in 1..@held.size { not spans_under(@held[i - 1], @held[i], @shortest) }
-  claim every end in @ends { 0 < end < @held.size }
-  claim every i in 1..@ends.size { @ends[i - 1] < @ends[i] }
+  claim every at in @breaks { 0 < at < @held.size }
+  claim every i in 1..@breaks.size { @breaks[i - 1] < @breaks[i] }
 
   // A hole only goes missing as part of a dropped row.
   claim every hole in @given {
@@ -65,15 +72,15 @@ pub type Thinner {
   // An end is remembered for as long as its edge may still change.
   claim every row in @dropped {
     row.holes.last() is some(end)
-      and (row.follows != @first_row() or @dropped_after_start.has(end))
-      and (row.follows != @first_row() + 1 or @dropped_after_end.has(end))
+      and (row.follows != @first_row() or @dropped_from_edge_a.has(end))
+      and (row.follows != @first_row() + 1 or @dropped_from_edge_b.has(end))
   }
 
   // Each of `row_ends` has been kept, or is the end of a held row.
   claim @first_row() >= 0 and (@is_overlong or @row_ends[@first_row()] == @held[0])
   claim every i in 0..=@first_row() { @kept.has(@row_ends[i]) }
-  claim every i, end in @ends { @row_ends[@first_row() + 1 + i] == @held[end] }
-  claim if @is_overlong { @ends.size == 0 }
+  claim every i, at in @breaks { @row_ends[@first_row() + 1 + i] == @held[at] }
+  claim if @is_overlong { @breaks.size == 0 }
 
   claim @tally.rows == @dropped.size and @tally.holes == @dropped_holes().size
 
@@ -137,12 +144,12 @@ fn Thinner.add(edit self, hole: Point) -> List<Point> {
   settled
 }
 
-fn Thinner.open_row(self) -> [Point] { @held[(@ends.last() else 0)..] }
+fn Thinner.open_row(self) -> [Point] { @held[(@breaks.last() else 0)..] }
 
-fn Thinner.end(self, row: Int) -> Point {
-  require 0 <= row < @ends.size
+fn Thinner.positions(self) -> Positions {
+  require @breaks.size == 5
 
-  @held[@ends[row]]
+  Positions { a: 0, b: @breaks[0], c: @breaks[1], d: @breaks[2], e: @breaks[3], f: @breaks[4] }
 }
 
 fn Thinner.end_row(edit self) -> List<Point> {
@@ -150,9 +157,9 @@ fn Thinner.end_row(edit self) -> List<Point> {
 
   if @is_overlong or not is_straight(@open_row()) { return @keep_all() }
 
-  @ends.push(@held.size - 1)
+  @breaks.push(@held.size - 1)
   @row_ends = proof_only(@row_ends + [@held[@held.size - 1]])
-  if @ends.size != 5 { return [] }
+  if @breaks.size != 5 { return [] }
   if not @can_drop() { return @keep_first_row() }
 
   @drop_rows()
@@ -161,18 +168,20 @@ fn Thinner.end_row(edit self) -> List<Point> {
 
 // Whether the second and third of the five held rows can go.
 fn Thinner.can_drop(self) -> Bool {
-  proved require @ends.size == 5
-  claim if result { @is_spare(1) and @is_spare(2) and @would_keep_edges() }
+  proved require @breaks.size == 5
+  claim if result { @would_bare_nothing() and @would_keep_edges() }
 
-  (a, b, c, d, e, f) = (@held[0], @end(0), @end(1), @end(2), @end(3), @end(4))
+  at = @positions()
+  (a, b, c) = (@held[at.a], @held[at.b], @held[at.c])
+  (d, e, f) = (@held[at.d], @held[at.e], @held[at.f])
   are_close = [c, d, e, f].all(end => end.is_near_line(@gap, a, b))
   are_side_by_side =
     [c, e].all(end => end.is_within(3 * @gap, a)) and [d, f].all(end => end.is_within(3 * @gap, b))
   has_even_edges = c.is_near_segment(max_bend, a, e)
     and d.is_near_segment(max_bend, b, f)
-    and lie_along(@dropped_after_start, a, e)
-    and lie_along(@dropped_after_end, b, f)
-  would_be_tiny = b.is_closer_than(@shortest, @held[@ends[2] + 1])
+    and lie_along(@dropped_from_edge_a, a, e)
+    and lie_along(@dropped_from_edge_b, b, f)
+  would_be_tiny = b.is_closer_than(@shortest, @held[at.d + 1])
   prove if are_close {
     lies_near_line(c, a, b, @gap) and lies_near_line(d, a, b, @gap)
   }
@@ -181,32 +190,34 @@ fn Thinner.can_drop(self) -> Bool {
   are_close and are_side_by_side and has_even_edges and not would_be_tiny
 }
 
-// Drops the second and third rows, so that the fourth starts where the first ends.
+// Drops the holes after B up to D, so that the fourth row starts at B.
 fn Thinner.drop_rows(edit self) {
-  proved require @ends.size == 5 and @is_spare(1) and @is_spare(2) and @would_keep_edges()
-  proved require not spans_under(@end(0), @held[@ends[2] + 1], @shortest)
+  proved require @breaks.size == 5 and @would_bare_nothing() and @would_keep_edges()
+  proved require not spans_under(@held[@positions().b], @held[@positions().d + 1], @shortest)
   claim @given == old @given and @has_settled([], old self)
 
-  count = @ends[2] - @ends[0]
-  @dropped = proof_only(@dropped + [@dropped_row(1), @dropped_row(2)])
-  @row_ends = proof_only(@row_ends[..@row_ends.size - 4] + @row_ends.last_items(2))
+  at = @positions()
+  count = at.d - at.b
+  @dropped = proof_only(@dropped + @rows_to_drop())
+  @row_ends = proof_only(@row_ends[..@row_ends.size - 4] + [@held[at.e], @held[at.f]])
   @tally.add(Tally { rows: 2, holes: count })
-  _ = @dropped_after_start.push_unique(@held[@ends[1]])
-  _ = @dropped_after_end.push_unique(@held[@ends[2]])
-  @held.remove_range(@ends[0] + 1, @ends[2] + 1)
-  @ends = [@ends[0], @ends[3] - count, @ends[4] - count]
+  _ = @dropped_from_edge_a.push_unique(@held[at.c])
+  _ = @dropped_from_edge_b.push_unique(@held[at.d])
+  @held.remove_range(at.b + 1, at.d + 1)
+  @breaks = [at.b, at.e - count, at.f - count]
 }
 
+// B becomes the next A, so the edges change places.
 fn Thinner.keep_first_row(edit self) -> List<Point> {
-  proved require @ends.size == 5
+  proved require @breaks.size == 5
   claim @given == old @given and @has_settled(result, old self)
 
-  count = @ends[0]
+  count = @positions().b
   settled = copy @held[1..count + 1]
   @kept = proof_only(@kept + settled)
   @held.remove_range(0, count)
-  @ends = @ends[1..].map(end => end - count)
-  @dropped_after_start = replace(edit @dropped_after_end, [])
+  @breaks = @breaks[1..].map(at => at - count)
+  @dropped_from_edge_a = replace(edit @dropped_from_edge_b, [])
   settled
 }
 
@@ -221,9 +232,9 @@ fn Thinner.keep_all(edit self, is_overlong: Bool = false) -> List<Point> {
   settled = copy @held[1..]
   @kept = proof_only(@kept + settled)
   @held.remove_range(0, settled.size)
-  @ends.clear()
-  @dropped_after_start.clear()
-  @dropped_after_end.clear()
+  @breaks.clear()
+  @dropped_from_edge_a.clear()
+  @dropped_from_edge_b.clear()
   settled
 }
 
@@ -248,33 +259,47 @@ pub spec fn Thinner.has_settled(self, holes: [Point], before: Thinner) -> Bool {
 }
 
 // Where in `row_ends` the first held row starts.
-spec fn Thinner.first_row(self) -> Int { @row_ends.size - 1 - @ends.size }
+spec fn Thinner.first_row(self) -> Int { @row_ends.size - 1 - @breaks.size }
 
 // The first held row is never dropped.
 spec fn Thinner.will_keep(self, hole: Point) -> Bool {
-  @kept.has(hole) or (@ends.first() is some(end) and @held.get(end) == hole)
+  @kept.has(hole) or (@breaks.first() is some(at) and @held.get(at) == hole)
 }
 
-spec fn Thinner.is_spare(self, row: Int) -> Bool {
-  0 < row < @ends.size and @dropped_row(row).is_covered(@gap)
+// The second and third rows both lie close beside the first.
+spec fn Thinner.would_bare_nothing(self) -> Bool {
+  @breaks.size == 5 and every row in @rows_to_drop() { row.is_covered(@gap) }
 }
 
 // Without the second and third rows, each edge would still pass near all the ends that it has lost.
 spec fn Thinner.would_keep_edges(self) -> Bool {
-  @ends.size == 5
-    and every end in @dropped_after_start + [@end(1)] {
-      lies_near_segment(end, @held[0], @end(3), 2)
-    }
-    and every end in @dropped_after_end + [@end(2)] { lies_near_segment(end, @end(0), @end(4), 2) }
+  if @breaks.size != 5 { return false }
+
+  at = @positions()
+  (a, b, c) = (@held[at.a], @held[at.b], @held[at.c])
+  (d, e, f) = (@held[at.d], @held[at.e], @held[at.f])
+  every end in @dropped_from_edge_a + [c] { lies_near_segment(end, a, e, 2) }
+    and every end in @dropped_from_edge_b + [d] { lies_near_segment(end, b, f, 2) }
 }
 
-spec fn Thinner.dropped_row(self, row: Int) -> DroppedRow {
-  require 0 < row < @ends.size
+// The rows from B to C, and from C to D.
+spec fn Thinner.rows_to_drop(self) -> [DroppedRow] {
+  require @breaks.size == 5
 
-  DroppedRow {
-    start: @end(row - 1),
-    holes: @held[@ends[row - 1] + 1..@ends[row] + 1],
-    beside: (@held[0], @end(0)),
-    follows: @first_row() + row - 1,
-  }
+  at = @positions()
+  beside = (@held[at.a], @held[at.b])
+  [
+    DroppedRow {
+      start: @held[at.b],
+      holes: @held[at.b + 1..at.c + 1],
+      beside,
+      follows: @first_row(),
+    },
+    DroppedRow {
+      start: @held[at.c],
+      holes: @held[at.c + 1..at.d + 1],
+      beside,
+      follows: @first_row() + 1,
+    },
+  ]
 }

@@ -110,7 +110,7 @@ test "a row or a run of any length is held a short stretch at a time" {
 test "rows that share a spot don't fill the memory with their dropped ends" {
   var thinner = Thinner(Point(0, 0), 5, 4)
   for i in 1..10_000 { expect thinner.add(Point(i % 2 * 20, i / 2 % 3)).is_empty() }
-  expect thinner.dropped_after_start.size == 3 and thinner.dropped_after_end.size == 3
+  expect thinner.dropped_from_edge_a.size == 3 and thinner.dropped_from_edge_b.size == 3
 }
 
 type SmallGap = Int where 1 <= it <= 12
