@@ -39,7 +39,7 @@ pub type Thinner {
   row_ends: ProofOnly<List<Point>>,  // The start, and the end of every row that isn't dropped.
   held: List<Point>,  // The last hole that was kept, and then those that aren't settled.
   breaks: List<Int> = [],  // Where in `held` each row stops, but for the open one.
-  is_overlong: Bool = false,  // The open row has too many stitches, so its start isn't held.
+  is_open_row_spared: Bool = false,  // It isn't plain, so its start is no longer held.
   // The ends that have been dropped from each edge, just after A and just after B.
   dropped_from_edge_a: List<Point> = [],
   dropped_from_edge_b: List<Point> = [],
@@ -77,10 +77,10 @@ pub type Thinner {
   }
 
   // Each of `row_ends` has been kept, or is the end of a held row.
-  claim @first_row() >= 0 and (@is_overlong or @row_ends[@first_row()] == @held[0])
+  claim @first_row() >= 0 and (@is_open_row_spared or @row_ends[@first_row()] == @held[0])
   claim every i in 0..=@first_row() { @kept.has(@row_ends[i]) }
   claim every i, at in @breaks { @row_ends[@first_row() + 1 + i] == @held[at] }
-  claim if @is_overlong { @breaks.size == 0 }
+  claim if @is_open_row_spared { @breaks.size == 0 }
 
   claim @tally.rows == @dropped.size and @tally.holes == @dropped_holes().size
 
@@ -136,7 +136,7 @@ fn Thinner.add(edit self, hole: Point) -> List<Point> {
   if @held.last_items(2) is [before, last] and last.turns_back(before, hole) {
     settled = @end_row()
   } else if @open_row().size > max_row_stitches {
-    settled = @keep_all(is_overlong: true)
+    settled = @keep_all()
   }
 
   @held.push(hole)
@@ -155,7 +155,7 @@ fn Thinner.positions(self) -> Positions {
 fn Thinner.end_row(edit self) -> List<Point> {
   claim @given == old @given and @has_settled(result, old self)
 
-  if @is_overlong or not is_straight(@open_row()) { return @keep_all() }
+  if @is_open_row_spared or not is_straight(@open_row()) { return @end_spared_row() }
 
   @breaks.push(@held.size - 1)
   @row_ends = proof_only(@row_ends + [@held[@held.size - 1]])
@@ -164,6 +164,16 @@ fn Thinner.end_row(edit self) -> List<Point> {
 
   @drop_rows()
   []
+}
+
+// Ends a row that isn't plain. It's kept, as are those before it, and the next row starts afresh.
+fn Thinner.end_spared_row(edit self) -> List<Point> {
+  claim @given == old @given and @has_settled(result, old self)
+
+  settled = @keep_all()
+  @row_ends = proof_only(@row_ends + [@held[0]])
+  @is_open_row_spared = false
+  settled
 }
 
 // Whether the second and third of the five held rows can go.
@@ -221,17 +231,15 @@ fn Thinner.keep_first_row(edit self) -> List<Point> {
   settled
 }
 
-// This ends the open row, unless that's overlong.
-fn Thinner.keep_all(edit self, is_overlong: Bool = false) -> List<Point> {
+// Keeps every held hole. Some are the open row's, so that can't be dropped any more.
+fn Thinner.keep_all(edit self) -> List<Point> {
   claim @given == old @given and @has_settled(result, old self)
-  claim @held.size == 1
+  claim @held.size == 1 and @is_open_row_spared
 
-  spec ends_row = not is_overlong and (@is_overlong or @open_row().size > 1)
-  @row_ends = proof_only(if ends_row { @row_ends + [@last()] } else { @row_ends })
-  @is_overlong = is_overlong
   settled = copy @held[1..]
   @kept = proof_only(@kept + settled)
   @held.remove_range(0, settled.size)
+  @is_open_row_spared = true
   @breaks.clear()
   @dropped_from_edge_a.clear()
   @dropped_from_edge_b.clear()
