@@ -4,7 +4,7 @@ import ./grid { Point, spans_under }
 import ./limits { Minimum }
 
 // Rounding to the grid can put a hole of a straight line this far off it.
-const grid_noise = 1.0
+const grid_noise = 1
 
 // Narrows the held holes down to the next one to keep, and returns its position. The needle is now
 // at `needle`.
@@ -74,9 +74,5 @@ fn count_candidates(kept: Point, held: [Point], shortest: Minimum) -> Int {
 // sides differ in length.
 fn find_corner(before: Point, holes: [Point], after: Point) -> Int? {
   at = try holes.find_max_by(hole => before.distance(hole) + hole.distance(after))
-  if holes[at].squared_distance_to_stitch(before, after) > grid_noise * grid_noise {
-    at
-  } else {
-    none
-  }
+  if holes[at].is_near_segment(grid_noise, before, after) { none } else { at }
 }

@@ -59,21 +59,6 @@ pub fn Point.is_closer_than(self, length: Length, other: Point) -> Bool {
   @squared_distance(other) < length * length
 }
 
-// The squared distance to the nearest part of a straight stitch from `start` to `end`.
-pub fn Point.squared_distance_to_stitch(self, start: Point, end: Point) -> F64 {
-  squared_length = start.squared_distance(end)
-  along = (@x - start.x) * (end.x - start.x) + (@y - start.y) * (end.y - start.y)
-  if along <= 0 { return F64(@squared_distance(start)) }
-  if along >= squared_length { return F64(@squared_distance(end)) }
-
-  across = F64((@x - start.x) * (end.y - start.y) - (@y - start.y) * (end.x - start.x))
-  across * across / F64(squared_length)
-}
-
-expect Point(5, 3).squared_distance_to_stitch(Point(0, 0), Point(10, 0)) == 9.0
-expect Point(12, 0).squared_distance_to_stitch(Point(0, 0), Point(10, 0)) == 4.0
-expect Point(3, 4).squared_distance_to_stitch(Point(0, 0), Point(0, 0)) == 25.0
-
 // Whether this is within `length` of the endless line through `start` and `end`. If those are the
 // same place there's no such line, and nothing is near it.
 pub fn Point.is_near_line(self, length: Length, start: Point, end: Point) -> Bool {
@@ -83,13 +68,15 @@ pub fn Point.is_near_line(self, length: Length, start: Point, end: Point) -> Boo
   start != end and across * across <= i128(length * length) * start.squared_distance(end)
 }
 
-// Whether this is within `length` of the segment from `start` to `end`. Unlike a comparison with
-// `squared_distance_to_stitch`, it's exact however long the segment is.
+// Whether this is within `length` of the segment from `start` to `end`.
 pub fn Point.is_near_segment(self, length: Length, start: Point, end: Point) -> Bool {
   claim if result { lies_near_segment(self, start, end, length) }
 
-  if not start.turns_back(self, end) { return @is_within(length, start) }
-  if not end.turns_back(self, start) { return @is_within(length, end) }
+  // This goes from 0 abreast of the start to the squared length abreast of the end. Beyond those,
+  // the nearest part of the segment is that end.
+  along = (@x - start.x) * (end.x - start.x) + (@y - start.y) * (end.y - start.y)
+  if along <= 0 { return @is_within(length, start) }
+  if along >= start.squared_distance(end) { return @is_within(length, end) }
   @is_near_line(length, start, end)
 }
 

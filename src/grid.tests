@@ -20,6 +20,14 @@ test "a segment stops at its ends" {
   expect hole.is_near_segment(5, origin, end) and not hole.is_near_segment(4, origin, end)
 }
 
+test "a hole is as far from a segment as from its nearest part" {
+  (hole, end, length) =
+    each((Point(5, 3), Point(10, 0), 3), (Point(12, 0), Point(10, 0), 2), (Point(3, 4), origin, 5))
+
+  expect hole.is_near_segment(length, origin, end)
+  expect not hole.is_near_segment(length - 1, origin, end)
+}
+
 test "one place is a segment, but not a line" {
   expect Point(0, 2).is_near_segment(2, origin, origin)
   expect not Point(1, 2).is_near_segment(2, origin, origin)

@@ -1,3 +1,4 @@
+import ./helpers/checks { distance_to_line }
 import ./helpers/notation { points }
 import ./thin_model { Patch }
 
@@ -141,6 +142,6 @@ test "in any patch, a dropped end is within 2 of the edge that's left" (
     edge = kept.filter(row => row.number % 2 == gone.number % 2)
     before = edge.last_where(row => row.number < gone.number)?.end() else run[0]
     expect edge.first_where(row => row.number > gone.number) is some(after)
-      and gone.end().squared_distance_to_stitch(before, after.end()) <= 4.0
+      and distance_to_line(gone.end(), before, after.end()) <= 2.0
   }
 }

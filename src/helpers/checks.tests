@@ -10,14 +10,20 @@ pub const rounding = 0.71
 
 pub fn distance(a: Point, b: Point) -> F64 { F64((a.x - b.x).pow(2) + (a.y - b.y).pow(2)).sqrt() }
 
+// To the nearest part of a straight stitch. A whole distance comes out exactly.
 pub fn distance_to_line(hole: Point, from: Point, to: Point) -> F64 {
-  if from == to { return distance(hole, from) }
+  (x, y) = (hole.x - from.x, hole.y - from.y)
+  (width, height) = (to.x - from.x, to.y - from.y)
+  along = x * width + y * height
+  if along <= 0 { return distance(hole, from) }
+  if along >= width * width + height * height { return distance(hole, to) }
 
-  (x, y) = (F64(hole.x - from.x), F64(hole.y - from.y))
-  (width, height) = (F64(to.x - from.x), F64(to.y - from.y))
-  part = ((x * width + y * height) / (width * width + height * height)).clamp(0.0, 1.0)
-  ((x - part * width).powi(2) + (y - part * height).powi(2)).sqrt()
+  F64((x * height - y * width).abs()) / distance(from, to)
 }
+
+expect distance_to_line(Point(5, 3), Point(0, 0), Point(10, 0)) == 3.0
+expect distance_to_line(Point(12, 0), Point(0, 0), Point(10, 0)) == 2.0
+expect distance_to_line(Point(3, 4), Point(0, 0), Point(0, 0)) == 5.0
 
 // A hole of the output. The locks' holes are only listed beside the one that they secure.
 pub data Hole {
