@@ -10,7 +10,7 @@ import ./merge { Merger }
 pub type Retracer {
   pub readonly merger: Merger,
   // The last stitch that the merger was shown goes from here to its last hole.
-  pub readonly stitch_start: Point,
+  stitch_start: Point,
   is_stepping_back: Bool = false,  // The needle has since gone back to `stitch_start`.
   // If the merger's first held hole has been sewn ahead of its turn, the needle has yet to go back
   // from there to this one.
@@ -55,6 +55,8 @@ pub fn Retracer.add(edit self, hole: Point) -> List<Point> {
     @is_stepping_back = true
     return []
   }
+
+  if not @is_stepping_back { return @merge(hole) }
 
   // The needle has been back, and has come forward again.
   if hole == @merger.last {
