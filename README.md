@@ -1,16 +1,25 @@
 # restitch
 
-Cleans up the stitch stream of an embroidered crest that has been resized. It merges tiny stitches
-but keeps corners, divides long stitches, and moves holes a little aside where they crowd together.
-It cuts the thread at long jumps, color changes and the end, with locking stitches on both sides of
-each cut. It can also thin out satins and fills that shrinking has packed too tight. It holds only a
-short run at a time, so a design can be any length.
+When an embroidered crest is resized, its stitches are resized too. Some become so short that they
+snap the thread or break the needle, and others so long that they snag. restitch is a command that
+reads such a design as text, and writes a cleaned one:
 
-## Running it
+- It merges tiny stitches, but keeps corners.
+- It divides long stitches.
+- It eases crowded spots, by moving a hole to the nearest free place, or else the least crowded.
+- It cuts the thread at long jumps, color changes and the end. On both sides of each cut it sews a
+  lock, which is a few small stitches that stop the thread from unraveling.
+- If you ask, it thins out satins and fills that shrinking has packed too tight.
 
-`stet build` writes the program to tmp/main. It reads a file, or else standard input.
+A hole is where the needle pierces the cloth. Only a short stretch is held in memory at a time, so a
+design can be any length.
 
-    tmp/main <<END
+## Cleaning a design
+
+Run `stet build` to write the program to tmp/main. It reads the file that you name, or else standard
+input, and prints the cleaned design. This makes a small design, and cleans it into another file:
+
+    cat > crest.txt <<END
     color navy
     jump 0 0
     stitch 1 0
@@ -20,9 +29,53 @@ short run at a time, so a design can be any length.
     jump 200 0
     stitch 200 21
     END
+    tmp/main crest.txt > clean.txt
 
-Here the two tiny stitches go and the corner at `100 0` stays. The long stitch is divided at `50 0`,
-and the jump gains a cut and two locks. test/run.sh has the whole output.
+clean.txt then holds this:
+
+    color navy
+    jump 0 0
+    stitch 0 0
+    stitch 6 0
+    stitch 13 0
+    stitch 6 0
+    stitch 0 0
+    stitch 50 0
+    stitch 100 0
+    stitch 100 21
+    stitch 100 14
+    stitch 100 7
+    stitch 100 14
+    stitch 100 21
+    cut
+    jump 200 0
+    stitch 200 0
+    stitch 200 7
+    stitch 200 14
+    stitch 200 7
+    stitch 200 0
+    stitch 200 21
+    stitch 200 14
+    stitch 200 7
+    stitch 200 14
+    stitch 200 21
+    cut
+
+The two tiny stitches have gone, and the corner at `100 0` has stayed. The long stitch is divided at
+`50 0`, and the long jump has gained a cut. The stitches that go out and back are the locks.
+
+Know these limits before you sew:
+
+- **Clean a design only once.** A design's own locks aren't recognized. Tiny ones are merged away,
+  but larger ones stay beside the new ones, so they pile up with each cleaning.
+- **Never write the output over the input file.** With `tmp/main crest.txt > crest.txt`, the shell
+  empties the file before it's read. The design is lost, and there's no error.
+- **A satin that's narrower than `--min-stitch` becomes a sparse zigzag,** since its stitches are
+  merged. A lower minimum keeps it, such as `--min-stitch 3` for a satin that's 3 wide.
+- **`--cut-jumps` needs a machine that counts jumps that go nowhere.** One that skips them won't make
+  the cuts.
+
+## Lines and options
 
 Input and output have one move on each line. Positions are absolute, in whole grid units, from
 -1000000 to 1000000. Blank lines, and lines that start with `#`, are skipped. Lines end with LF or
@@ -49,27 +102,8 @@ Lengths are straight-line distances in grid units. The defaults suit a unit of 0
 | `--row-gap N` | 0 | Rows this close are thinned out, up to 100. 0 turns that off |
 | `--cut-jumps N` | 0 | A cut is this many jumps in a row, up to 9. 0 writes `cut` |
 
-It exits with 1 for a bad line, with 2 for a bad option or unreadable input, and with 101 if it can't
-write. After any of those, the output is incomplete and shouldn't be sewn.
-
-## Corners and ends
-
-A run is the sewing between jumps or cuts. Merging keeps its exact end, unless that's closer than
-`--min-stitch` to a sharp corner just before it, or the whole run is that close to its start. Then
-the sewing stops there, and a jump makes up the difference.
-
-A bend near the end could be a corner or just rounding. It counts as a sharp corner if it's 2 or more
-from the end, and turns by a right angle or more as seen from the last kept hole and every hole since.
-Any other bend gives way to the end, unless that would make a tiny stitch. That rule has these limits:
-
-- A right angle that close to the end may be lost, if rounding has blunted it.
-- A ring may be left open if its radius is under 5, or under 1.25 times `--min-stitch`. So may one
-  with so few stitches that it really does end with a right angle.
-- A step back of under `--min-stitch` may be kept as a sharp corner, unless it's triple stitch. A
-  corner or an end that's closer than `--min-stitch` to its tip then merges into it.
-
-An outline in triple stitch, with each stitch sewn forward, back and forward, keeps the corners and
-the end that it keeps when sewn once. Where its stitches are tiny, the merged ones are sewn just once.
+The program exits with 1 for a bad line, with 2 for a bad option or unreadable input, and with 101 if
+it can't write. After any of those, the output is incomplete and shouldn't be sewn.
 
 ## Thinning
 
@@ -93,7 +127,7 @@ program succeeds, it ends by counting the dropped rows and their stitches, on st
 
     thinned: rows=4 holes=4
 
-NOTES.md has the exact rule. It has these limits:
+NOTES.md gives the exact rule. Thinning has these limits:
 
 - Curved rows aren't thinned, and nor are rows of over 100 stitches, or those that make a point or a
   notch in an edge. However many rows go, the edge still passes within 2 of each dropped end.
@@ -105,7 +139,8 @@ NOTES.md has the exact rule. It has these limits:
 
 Many machines cut the thread when they meet a certain number of jumps in a row, often 3. Give
 `--cut-jumps` the number that's set on the machine's panel. In place of each `cut` line, it writes
-that many jumps to the hole that the needle has just made.
+that many jumps to the hole that the needle has just made. A jump that follows is still written, and
+isn't one of them.
 
     tmp/main --cut-jumps 3 <<END
     stitch 0 0
@@ -125,13 +160,46 @@ are read as if a `cut` line followed them. Jumps that go nowhere count. Any othe
 count, but blank lines and comments don't.
 
 A machine that's set to 1 cuts at every jump. So with `--cut-jumps 1`, a short jump gains a cut and
-its locks too, whatever `--max-jump` is. A tiny jump is still merged away.
+its locks too, whatever `--max-jump` is. A tiny jump is still merged away, and isn't cut.
+
+## Corners and ends
+
+A run is the sewing between jumps or cuts. Merging keeps a run's corners and its exact end, though
+easing may then move one that's crowded. These are the exceptions for corners:
+
+- A corner that's closer than `--min-stitch` to the last corner that was kept merges into that one.
+  A first corner that's as close to the start of its run merges into the start.
+- A corner whose side is under one and a half times `--min-stitch` may merge into a hole near it. So
+  may both turns of a short step back along the same line.
+- The tip of a step back of under `--min-stitch` may be kept as a sharp corner. A corner or an end
+  that's closer than `--min-stitch` to that tip then merges into it.
+- Where rounding blurs a corner's tip, the hole beside it may be kept instead. That happens at blunt
+  corners, with stitches of a unit or less, and with a `--min-stitch` of 2.
+- A knot of tiny stitches becomes one hole. But if it reaches `--min-stitch` from that hole, or goes
+  to and fro over one and a half times that, its turns count as corners. It then keeps more holes
+  the longer it goes on.
+
+A run stops short if its end is closer than `--min-stitch` to a sharp corner just before it, or if
+the whole run is that close to its start. A jump then makes up the difference.
+
+A bend near the end could be a corner or just rounding. It counts as a sharp corner if it's 2 or more
+from the end, and turns by a right angle or more as seen from the last kept hole and every hole since.
+Any other bend gives way to the end, unless that would make a tiny stitch. That rule has two limits:
+
+- A right angle that close to the end may be lost, if rounding has blunted it.
+- A ring may be left open if its radius is under 5, or under 1.25 times `--min-stitch`. So may one
+  with so few stitches that it really does end with a right angle.
+
+In triple stitch, each stitch is sewn forward, back and forward. Those steps back never count as
+corners, so an outline keeps the corners and the end that it keeps when sewn once. Tiny stitches are
+merged, and then sewn just once. The others keep their extra passes, though one that's under twice
+`--min-stitch` may lose them in a knot of tiny stitches.
 
 ## What's proved
 
-These hold for the printed moves whenever the program succeeds, for every design and all options.
-src/rules.stet says exactly what they mean. A hole is where the needle pierces the cloth, and a thread
-is all the sewing from one cut to the next.
+The compiler proves that these rules hold for the printed moves whenever the program succeeds, for
+every design and all options. src/rules.stet says exactly what they mean. A thread is all the sewing
+from one cut to the next.
 
 - No stitch is longer than `--max-stitch`. That includes locks, and the thread of an uncut jump.
 - No stitch or uncut jump is shorter than `--min-stitch`, except for a lock's stitch that's within 2
@@ -174,27 +242,31 @@ stages pass each other the right holes is only tested.
 
 ## What's only tested
 
-- That corners are kept. With `--min-stitch` at 3, 4 and 7, merging keeps the exact tip of right and
-  sharper angles at every degree of slope. Where rounding blurs a tip (see NOTES.md), it keeps that
-  or the hole beside it. Outlines that double back keep all such corners, in order, and their ends,
-  if each side is at least one and a half times `--min-stitch`. Easing may then move a crowded corner.
-- That straight lines and rings reach their exact end, at every degree of slope and with stitches of
-  0.7 to 5. Easing may then move a crowded end.
-- That triple stitch keeps every hole that merging keeps of the same run sewn once, and is left alone
-  if nothing in it is tiny.
-- That the right holes are joined. On generated designs and options, with thinning off, the sewing
-  apart from its locks keeps within `--min-stitch` plus `--max-nudge` of the design's lines, give or
-  take rounding, and has no more breaks than the design. With nothing to merge or ease, it's on those
-  lines and in order. With thinning on, it's sewn just as a design of only its kept rows would be.
-- Where rows end, which of them are dropped, and that the two kept holes beside a dropped row are the
-  ends of one kept row. Generated satins and fills are compared with a slow model of the rule.
-- That thinning stops at cuts, color changes and jumps, and holds at most 501 holes at a time,
-  besides the places of the ends that it has just dropped. Also that the runs' counts are added up
-  and printed.
-- That a lock lies on the stitch beside it.
-- That a crowded hole goes to the nearest of its best places.
-- That the thread isn't cut where it needn't be.
-- That `--cut-jumps` writes no spare jumps, and changes nothing but how cuts are read and written.
-  With 1, a design also gains one cut for each jump that would have kept its thread.
-- That the options and the text are read correctly and to the end, that each move is cleaned just
-  once and in order, and how a move is spelled in the output.
+These are checked on examples and on generated designs, so some design could still break one.
+
+- Corners are kept. With `--min-stitch` at 3, 4 and 7, merging keeps the exact tip of right and
+  sharper angles at every degree of slope. Where rounding blurs a tip, it keeps that or the hole
+  beside it. Outlines that double back keep all such corners, in order, and their ends, if each side
+  is at least one and a half times `--min-stitch`.
+- Merging takes straight lines and rings to their exact end, at every degree of slope and with
+  stitches of 0.7 to 5.
+- Triple stitch keeps every hole that merging keeps of the same run sewn once, and is left alone if
+  nothing in it is tiny.
+- The right holes are joined. With thinning off, the sewing apart from its locks keeps within
+  `--min-stitch` plus `--max-nudge` of the design's lines, give or take rounding, and has no more
+  breaks than the design. With nothing to merge or ease, it's on those lines and in order. With
+  thinning on, it's sewn just as a design of only its kept rows would be.
+- Thinning ends rows in the right places and drops the right ones, and the two kept holes beside a
+  dropped row are the ends of one kept row. Generated satins and fills are compared with a slow model
+  of the rule.
+- Thinning stops at cuts, color changes and jumps. It holds at most 501 holes at a time, besides the
+  places of the ends that it has just dropped. The runs' counts are added up and printed.
+- A lock lies on the stitch beside it.
+- A crowded hole goes to the nearest of its best places.
+- The thread isn't cut where it needn't be.
+- `--cut-jumps` writes no spare jumps, and changes nothing but how cuts are read and written. With 1,
+  a design also gains one cut for each jump that would have kept its thread.
+- The options and the text are read correctly and to the end. Each move is cleaned just once and in
+  order, and is spelled correctly in the output.
+
+`stet prove --thorough` checks the proofs, and `stet test --thorough --scripts` runs the tests.

@@ -2,7 +2,7 @@
 # Runs README.md's examples through the built program, $PROGRAM, in an empty folder.
 set -eu
 
-"$PROGRAM" > out <<END
+cat > crest.txt <<END
 color navy
 jump 0 0
 stitch 1 0
@@ -12,8 +12,9 @@ stitch 100 21
 jump 200 0
 stitch 200 21
 END
+"$PROGRAM" crest.txt > clean.txt
 
-diff - out <<END
+diff - clean.txt <<END
 color navy
 jump 0 0
 stitch 0 0
