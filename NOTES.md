@@ -5,64 +5,42 @@ None.
 
 ## Rules that must always hold
 1. No sewn stitch is longer than the maximum.
-2. Every cut has locking stitches before it, and again when sewing resumes. That includes any cut that
-   a machine makes because it meets `--cut-jumps` jumps in a row.
+2. Every cut has locking stitches before it, and again when sewing resumes.
 3. Thread is never dragged along a long jump, or into the next color.
 4. The colors come out in the order they went in, with none lost or added.
 5. The crest doesn't drift: every position is on the grid, and the needle ends where the design does.
 6. The crest keeps its shape: corners stay, and the sewing keeps close to the design's lines. Each
    hole of the design has one in its own color closer than `--min-stitch` plus `--max-nudge`. This
    gives way only for the rows that thinning drops, what merged into them, and the new stitch that
-   takes their place. With `--row-gap 0`, nothing is dropped.
-7. No stitch, or thread of an uncut jump, is under the minimum. The exception is a lock's stitch that
-   is within 2 of `--lock-stitch`. Even those never pierce the same hole twice in a row.
+   takes their place.
+7. No stitch, or thread of an uncut jump, is under the minimum. The exception is a lock's stitch, which
+   obeys `--lock-stitch` first. It may be under the minimum if it's within 2 of that, but even a lock
+   never pierces the same hole twice in a row.
 8. Thinning never bares a patch. Both ends of every dropped row are within `--row-gap` of the line
    through the ends of a kept row in the same run, and within three times that of one of those ends.
    It moves no hole, and keeps each run's first and last. Every row end that it drops is within 2 of
    the segment between the kept ends on either side of it, on its edge.
 9. Only a short stretch of the design is held at a time, however long a row or a run is.
-10. With `--cut-jumps` above 0, the output has no `cut` line, and a machine that's set to that number
-    makes every cut that the crest needs. From 2 up, that includes each cut that the design writes as
-    that many jumps in a row.
+10. With `--cut-jumps` above 0, the output has no `cut` line. A machine that's set to that number makes
+    every cut that the crest needs, and none without its locks. From 2 up, the crest needs each cut
+    that the design writes as that many jumps in a row.
 
 ## Other rules
-- A run is the sewing between jumps or cuts. It starts with a hole where the jump landed, or where
-  the last thread was cut.
-- If a design's first move is a stitch, sewing starts there, and not at 0 0.
-- A knot of tiny stitches becomes one hole. If it reaches `--min-stitch` from that hole, or goes to
-  and fro over one and a half times that, its turns count as corners, so it keeps more holes the
-  longer it goes on.
-- Merging wins when a tiny stitch joins two corners. A corner closer than `--min-stitch` to the last
-  corner that was kept, or a first corner that close to the start of its run, merges with that. The
-  end of a run merges into its start or a sharp corner in the same way, and the run then stops that
-  much short. README.md says which corners are sharp enough.
-- Where rounding blurs a corner's tip, the hole beside it may be kept instead. That happens at blunt
-  corners, with stitches of a unit or less, and with a `--min-stitch` of 2. A corner whose side is
-  under one and a half times `--min-stitch` may merge into a hole near it, and so may both turns of
-  a short step back along the same line. Triple stitch's steps back cost it no corner.
-- In triple stitch, a stitch that isn't tiny keeps its extra passes. One that's under twice
-  `--min-stitch` may lose them in a knot of tiny stitches.
+- A run starts with a hole where the jump landed, or where the last thread was cut. If a design's
+  first move is a stitch, sewing starts there, and not at 0 0.
 - Jumps in a row are measured from the last hole, so short ones that add up to a long one are cut.
-  Those that stay short become one jump.
+  Those that stay short become one jump. If that hole has merged into another, the jump has to be
+  short from there too.
 - An uncut jump shorter than `--min-stitch` is merged as a tiny stitch would be.
 - A `cut` with no thread to cut is dropped, and so is a design's jump that goes nowhere. A color is
   kept even if it repeats or sews nothing.
-- With `--cut-jumps N`, each cut that isn't dropped is written as N jumps to the hole just made. A jump
-  that follows is still written, and isn't one of the N.
-- With `--cut-jumps 1`, a jump that's merged away still isn't cut, since the machine never meets it.
 - A lock goes two steps along the neighboring stitch and back, or one step if that stitch is short
   or two would be tiny. If there's no stitch to follow, it goes sideways, and may show.
-- A lock obeys `--lock-stitch`, even where that makes its stitches shorter than `--min-stitch`.
 - A run that shrinks to one hole is still sewn, with both of its locks.
-- A design's own locks aren't recognized. Tiny ones are merged away, and larger ones stay beside the
-  new ones, so a design should be cleaned only once.
-- Crowding counts the last 128 holes, across cuts and colors. Locks count, but stay put even where
-  they crowd. A thread's second hole is placed before its first lock, so it doesn't count that lock.
-- A crowded hole, even a corner or the end of a run, goes to the nearest free place, or else the least
-  crowded. It stays if no place is better, or if moving it would make a stitch too long or tiny.
+- Crowding counts holes across cuts and colors, and counts those of locks. A thread's second hole is
+  placed before its first lock, so it doesn't count that lock.
 - If the first or last hole of a thread is moved or merged, a small jump makes up the difference.
-- Thinning works on the holes that merging leaves. Dividing, easing and locks never see a dropped
-  hole. It never reaches across a cut, a color change or a jump, except a jump that's merged away.
+- Dividing, easing and locks never see a hole that thinning drops.
 - A row ends at a run's first and last holes, and wherever the needle turns by more than a right
   angle. It's plain if its ends differ, it has at most 100 stitches, and each of its holes is within
   2 of the segment between its ends. Both are decided before anything is dropped. "Within" includes
