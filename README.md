@@ -190,8 +190,8 @@ Any other bend gives way to the end, unless that would make a tiny stitch. That 
 - A ring may be left open if its radius is under 5, or under 1.25 times `--min-stitch`. So may one
   with so few stitches that it really does end with a right angle.
 
-In triple stitch, each stitch is sewn forward, back and forward. Those steps back never count as
-corners, so an outline keeps the corners and the end that it keeps when sewn once. Tiny stitches are
+In triple stitch, each stitch is sewn forward, back and forward. Those steps back cost it no
+corner, so an outline keeps the corners and the end that it keeps when sewn once. Tiny stitches are
 merged, and then sewn just once. The others keep their extra passes, though one that's under twice
 `--min-stitch` may lose them in a knot of tiny stitches.
 

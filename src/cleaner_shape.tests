@@ -67,7 +67,7 @@ test "in triple stitch, only the stitches that aren't tiny keep their extra pass
 test "a satin that's narrower than the minimum becomes a sparse zigzag, and a lower one keeps it" {
   satin = "0 0, 1 3, 2 0, 3 3, 4 0, 5 3, 6 0, 7 3, 8 0, 9 3, 10 0, 11 3, 12 0"
   expect cleaned(satin) == "jump 0 0, 0 0, 3 3, 0 0, 3 3, 6 0, 9 3, 12 0, 9 3, 12 0, cut"
-  expect cleaned(satin, Limits { ..defaults, min_stitch: 3, max_nudge: 0 }).contains(satin)
+  expect cleaned(satin, Limits { ..defaults, min_stitch: 3 }).contains(satin)
 }
 
 test "a small barb keeps both of its corners" {
